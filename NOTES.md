@@ -1,0 +1,17 @@
+# Notes
+
+## Open questions
+- **What is "wasted space", and in what unit is the threshold?** Taken here as the cells of the shared array that belong to no run, as a percentage of that array. The spare room at a run's end isn't counted, since a low threshold would then make every append relocate a list. That room has its own bound, in rule 6.
+- **May a caller force a compaction?** SPEC.md says "only when wasted space passes the caller's threshold", so there's no `compact` call. A caller lowers the threshold instead.
+- **May values own memory?** Taken as no. Values are plain data, such as ids, so that runs move by copying memory. Keys may own memory, as Text does.
+
+## Rules that must always hold
+1. I get back exactly the values that I added to a key and haven't removed, as one slice, in the order that I added them.
+2. Nothing that I do to one key changes another key's values.
+3. A key is there exactly as long as it has a value.
+4. The table compacts only when wasted space passes my threshold, and no call leaves it past that.
+5. A key with one value takes no space in the shared array, and a list that has room after it grows without moving.
+6. A list never holds on to more than twice the space that its values need.
+
+## Other rules
+None yet.
