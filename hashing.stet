@@ -1,0 +1,152 @@
+// Says which types can be a multimap's keys, and how they're hashed.
+//
+// Integers, Bool, Char and Text are keys, and so are tuples, lists, arrays, variants and `data`
+// records of those. Any other type becomes one with a line for Hashed.
+//
+// The hash is fast and isn't cryptographic. For keys that an attacker chooses, wrap them in a type
+// whose line for Hashed calls siphash.
+
+pub module
+
+import splitmix
+import type_parts { Array }
+
+// Values that are equal must have equal hashes. To hash several parts, pass each part's hash as the
+// seed of the next.
+pub trait Hashed reads { hash(self, seed: u64) -> u64 uses nothing }
+
+// Lets a key be looked up by a borrow of it, so that a Str finds a Text without being copied. Every
+// Hashed type that can be stored and compared meets this trait, with no line of its own.
+pub trait TableKey: Hashed + Owned + Copy + Equal {
+  type Lookup
+  hash_lookup(key: Self.Lookup, seed: u64) -> u64 uses nothing
+  matches(self, key: Self.Lookup) -> Bool uses nothing
+  from_lookup(key: Self.Lookup) -> Self uses nothing
+}
+
+Text is TableKey {
+  Lookup = Str
+  fn hash_lookup(key: Str, seed: u64) -> u64 { hash_bytes(key, seed) }
+  fn matches(self, key: Str) -> Bool { self == key }
+  fn from_lookup(key: Str) -> Text { key }
+}
+
+every other Hashed is TableKey {
+  Lookup = Self
+  fn hash_lookup(key: Self, seed: u64) -> u64 { key.hash(seed) }
+  fn matches(self, key: Self) -> Bool { self == key }
+  fn from_lookup(key: Self) -> Self { key }
+}
+
+u8 is Hashed {
+  fn hash(self, seed: u64) -> u64 { mix(seed, self) }
+}
+
+u16 is Hashed {
+  fn hash(self, seed: u64) -> u64 { mix(seed, self) }
+}
+
+u32 is Hashed {
+  fn hash(self, seed: u64) -> u64 { mix(seed, self) }
+}
+
+u64 is Hashed {
+  fn hash(self, seed: u64) -> u64 { mix(seed, self) }
+}
+
+i8 is Hashed {
+  fn hash(self, seed: u64) -> u64 { mix(seed, u64.wrap(self)) }
+}
+
+i16 is Hashed {
+  fn hash(self, seed: u64) -> u64 { mix(seed, u64.wrap(self)) }
+}
+
+i32 is Hashed {
+  fn hash(self, seed: u64) -> u64 { mix(seed, u64.wrap(self)) }
+}
+
+Int is Hashed {
+  fn hash(self, seed: u64) -> u64 { mix(seed, u64.wrap(self)) }
+}
+
+Bool is Hashed {
+  fn hash(self, seed: u64) -> u64 { Int(self).hash(seed) }
+}
+
+Char is Hashed {
+  fn hash(self, seed: u64) -> u64 { Int(self).hash(seed) }
+}
+
+Text is Hashed {
+  fn hash(self, seed: u64) -> u64 { hash_bytes(self, seed) }
+}
+
+i128 is Hashed {
+  fn hash(self, seed: u64) -> u64 { mix(mix(seed, u64.wrap(self)), u64.wrap(self >> 64)) }
+}
+
+List<T: Hashed> is Hashed {
+  fn hash(self, seed: u64) -> u64 { hash_items(self, seed) }
+}
+
+Array<T: Hashed, n> is Hashed {
+  fn hash(self, seed: u64) -> u64 { hash_items(self, seed) }
+}
+
+every record of Hashed is Hashed {
+  fn hash(self, seed: u64) -> u64 {
+    var state = seed
+    for part in Self { state = self[part].hash(state) }
+    state
+  }
+}
+
+every wrapper of Hashed is Hashed {
+  fn hash(self, seed: u64) -> u64 {
+    var state = seed
+    for part in Self { state = self[part].hash(state) }
+    state
+  }
+}
+
+every variant of Hashed is Hashed {
+  fn hash(self, seed: u64) -> u64 {
+    match self {
+      for case(values) => {
+        var state = mix(seed, u64(case.index))
+        for part in case { state = values[part].hash(state) }
+        state
+      }
+    }
+  }
+}
+
+// Folds the two halves of a 128-bit product together, so that high and low bits affect each other.
+fn mix(state: u64, word: u64) -> u64 {
+  // A fold leaves 0 and -1 as they are, so without the constant (0, 0) would collide with (-1, -1).
+  both = state ^ word ^ 0x243f_6a88_85a3_08d3
+  (both *% splitmix.increment) ^ both.mul_high(splitmix.increment)
+}
+
+fn hash_items<T: Hashed>(items: [T], seed: u64) -> u64 {
+  var state = mix(seed, u64(items.size))
+  for item in items { state = item.hash(state) }
+  state
+}
+
+// Reads whole words, which may overlap, in place of a loop over the last few bytes.
+fn hash_bytes(bytes: [u8], seed: u64) -> u64 {
+  size = bytes.size
+  var state = mix(seed, u64(size))
+  if size >= 8 {
+    for at in 0..size - 8 by 8 { state = mix(state, bytes.load_le64(at)) }
+    mix(state, bytes.load_le64(size - 8))
+  } else if size >= 4 {
+    mix(state, (u64(bytes.load_le32(0)) << 32) | u64(bytes.load_le32(size - 4)))
+  } else if size > 0 {
+    mix(state, (u64(bytes[0]) << 16) | (u64(bytes[size / 2]) << 8) | u64(bytes[size - 1]))
+  } else {
+    state
+  }
+}

@@ -1,0 +1,36 @@
+test "a Text and a borrow of it hash alike" (text: Text, seed: u64) {
+  expect Text.hash_lookup(text, seed) == text.hash(seed)
+}
+
+test "every byte of a text counts, and so does its size" {
+  var texts = List<Text>()
+  for size in 0..=33 {
+    texts.push("a".repeat(size))
+    for at in 0..size { texts.push("a".repeat(at) + "b" + "a".repeat(size - at - 1)) }
+  }
+
+  expect all_differ(texts)
+}
+
+data Point { x: i32, y: i32 }
+type Shelf = top | numbered(u8) | lettered(Char) | bottom
+type Aisle = distinct u16
+
+test "every part of a compound key counts, and so does their order" {
+  expect all_differ([(0, 0), (0, 1), (1, 0), (1, 1)])
+  expect all_differ([Point { x: -1, y: 2 }, Point { x: 2, y: -1 }, Point { x: 2, y: 2 }])
+  expect all_differ([Shelf.top, :numbered(97), :numbered(98), :lettered('a'), :bottom])
+  expect all_differ([Aisle(1), Aisle(2)])
+  expect all_differ([[true, false], [false, true]])
+  expect all_differ<List<i8>>([[], [0], [0, 0], [0, -1], [-1, 0]])
+  expect all_differ<i128>([0, 1, -1, 1 << 64])
+}
+
+test "the seed changes the hash" {
+  expect i16(7).hash(1) != i16(7).hash(2)
+  expect Text.hash_lookup("tag", 1) != Text.hash_lookup("tag", 2)
+}
+
+fn all_differ<K: Hashed>(keys: [K]) -> Bool {
+  Set.of(keys.map(key => key.hash(0))).size == keys.size
+}
