@@ -1,0 +1,120 @@
+// An open-addressed hash table that keeps each key and its payload in the slot itself.
+//
+// Slots come in groups of eight. A search starts at the key's home group, and goes on to the next
+// until it has seen a group with an empty slot.
+
+import splitmix
+
+import ../hashing { TableKey }
+import ./group { Group, deleted, empty, lane_count, tag_of }
+
+// Keys and deleted slots fill at most six slots in eight, so searches are short, and always end.
+const keys_per_group = 6
+
+pub data Slot<K, P> { key: K, payload: P }
+
+pub type Slots<K: TableKey, P: Plain> {
+  groups: List<Group>,
+  slots: List<Slot<K, P>?>,
+  pub readonly size: Size = 0,
+  deleted_count: Size = 0,
+  seed: u64,
+
+  // Each size of table orders the keys differently. Otherwise, copying a large table into a growing
+  // one would pile the first keys into a few groups, and take quadratic time.
+  scatter: u64,
+}
+
+pub fn Slots.new(seed: u64, capacity: Size = 0) -> Slots<K, P> {
+  group_count = max(capacity.ceil_div(keys_per_group), 1)
+  Slots {
+    groups: List.filled(group_count, Group.new()),
+    slots: List<Slot<K, P>?>.filled(group_count * lane_count, none),
+    seed,
+    scatter: splitmix.mix(u64(group_count)) | 1,
+  }
+}
+
+// How many keys the table can hold without growing.
+pub fn Slots.capacity(self) -> Size { @groups.size * keys_per_group }
+
+pub fn Slots.hash_of(self, key: K.Lookup) -> u64 { K.hash_lookup(key, @seed) }
+
+// Returns the position of the key's slot, which is good until a key is next inserted.
+pub inline fn Slots.find(self, key: K.Lookup, hash: u64) -> Int? {
+  var index = @home(hash)
+
+  // The slots are fetched while the control bytes are, and not after them.
+  @slots.prefetch(index * lane_count)
+  @slots.prefetch(index * lane_count + lane_count / 2)
+  loop {
+    controls = @groups[index]
+    for lane in controls.matching(tag_of(hash)) {
+      at = index * lane_count + lane
+      if @slots[at] is some(slot) and slot.key.matches(key) { return at }
+    }
+
+    if controls.has_empty() { return none }
+    index = @group_after(index)
+  }
+}
+
+pub fn Slots.payload(self, at: Int) -> edit P {
+  edit slot = @slots[at] else panic("a position comes from find")
+  slot.payload
+}
+
+// Adds a key that `find` didn't find.
+pub fn Slots.insert(edit self, key: K.Lookup, hash: u64, payload: P) {
+  if @size + @deleted_count >= @capacity() { @rebuild(max(@capacity(), @size + @size / 2 + 1)) }
+  @place(Slot { key: K.from_lookup(key), payload }, hash)
+}
+
+pub fn Slots.remove(edit self, at: Int) {
+  require @slots[at] is not none
+
+  // A search only goes past a group that has no empty slot, so such a group mustn't gain one.
+  edit controls = @groups[at / lane_count]
+  if controls.has_empty() {
+    controls.set(at % lane_count, empty)
+  } else {
+    controls.set(at % lane_count, deleted)
+    @deleted_count += 1
+  }
+
+  @slots[at] = none
+  @size -= 1
+}
+
+fn Slots.home(self, hash: u64) -> Int { Int((hash *% @scatter).mul_high(u64(@groups.size))) }
+
+fn Slots.group_after(self, index: Int) -> Int {
+  if index + 1 == @groups.size { 0 } else { index + 1 }
+}
+
+inline fn Slots.place(edit self, take slot: Slot<K, P>, hash: u64) {
+  var index = @home(hash)
+  loop {
+    if @groups[index].vacant().first() is some(lane) {
+      if @groups[index].byte(lane) == deleted { @deleted_count -= 1 }
+      @groups[index].set(lane, tag_of(hash))
+      @slots[index * lane_count + lane] = slot
+      @size += 1
+      return
+    }
+
+    index = @group_after(index)
+  }
+}
+
+// Moves the keys to a new table, which has no deleted slots.
+fn Slots.rebuild(edit self, capacity: Size) {
+  require capacity >= @size
+
+  before = replace(edit self, Slots.new(@seed, capacity))
+  for each_slot in take before.slots {
+    slot = take each_slot else continue
+    hash = slot.key.hash(@seed)
+    @place(take slot, hash)
+  }
+}
