@@ -1,0 +1,117 @@
+// Many lists in one shared array, each in a run of neighboring cells.
+//
+// A run's cells are its values and then some spare room. Cells that belong to no run are wasted.
+// The runs' records are linked in the order of their cells, so a run can see the gap that follows
+// it. Callers hold a run's id, which stays the same when the run moves.
+
+// It has 32 bits so that it fits in a slot in place of a lone u32.
+pub type RunId = distinct u32
+
+// The links form a ring through this run, which has no cells and stays at the array's start.
+const anchor = RunId(0)
+
+type Run { start: Size, size: Size, capacity: Size, previous: RunId, next: RunId }
+
+fn Run.end(self) -> Int { @start + @capacity }
+
+pub type Runs<V: Plain> {
+  cells: List<V> = [],
+  records: List<Run> = [Run { start: 0, size: 0, capacity: 0, previous: anchor, next: anchor }],
+  reserved: Size = 0,  // The sum of the runs' capacities.
+}
+
+// The capacity that a run is given when it's resized. It grows by a proportion so that relocations
+// take constant time per value.
+fn capacity_for(size: Size) -> Int {
+  claim size <= result <= 2 * size
+
+  size + size / 2
+}
+
+pub fn Runs.new() -> Runs<V> { Runs {} }
+
+pub fn Runs.cell_count(self) -> Size { @cells.size }
+pub fn Runs.wasted(self) -> Size { @cells.size - @reserved }
+
+pub fn Runs.values(self, id: RunId) -> [V] {
+  run = @run(id)
+  @cells[run.start..run.start + run.size]
+}
+
+// Starts a run after all the others.
+pub fn Runs.open(edit self, first: V, rest: [V]) -> RunId {
+  id = RunId(u32.of(@records.size) else panic("a multimap holds fewer than 2^32 lists"))
+  start = @free_from()
+  @records.push(Run { start, size: 1 + rest.size, capacity: 0, previous: anchor, next: anchor })
+  @link_last(id)
+  @grow_last(id, capacity_for(1 + rest.size), first)
+  @cells[start] = first
+  @cells[start + 1..start + 1 + rest.size].copy_from(rest)
+  id
+}
+
+pub inline fn Runs.extend(edit self, id: RunId, values: [V]) {
+  size = @run(id).size + values.size
+  if size > @run(id).capacity { @make_room(id, size) }
+  edit run = @run(id)
+  @cells[run.start + run.size..run.start + size].copy_from(values)
+  run.size = size
+}
+
+// Grows a run in place if `size` values fit before the next run, and otherwise relocates it.
+fn Runs.make_room(edit self, id: RunId, size: Size) {
+  run = @run(id)
+  if run.next != anchor {
+    room = @run(run.next).start - run.start
+    if size <= room {
+      @set_capacity(id, min(room, capacity_for(size)))
+      return
+    }
+
+    @relocate(id)
+  }
+
+  @grow_last(id, capacity_for(size), @cells[run.start])
+}
+
+// Moves a run to just after the last one, and abandons its old cells.
+fn Runs.relocate(edit self, id: RunId) {
+  run = @run(id)
+  start = @free_from()
+  @cells.grow_to(start + run.capacity, @cells[run.start])
+  @cells.copy_items(run.start, start, run.size)
+  @run(id).start = start
+  @unlink(id)
+  @link_last(id)
+}
+
+// The last run always has room, since the array grows with it. `filler` is never read.
+fn Runs.grow_last(edit self, id: RunId, capacity: Size, filler: V) {
+  require @run(id).next == anchor
+
+  @set_capacity(id, capacity)
+  @cells.grow_to(@run(id).end(), filler)
+}
+
+fn Runs.set_capacity(edit self, id: RunId, capacity: Size) {
+  @reserved += capacity - @run(id).capacity
+  @run(id).capacity = capacity
+}
+
+fn Runs.run(self, id: RunId) -> edit Run { @records[Int(id)] }
+
+// Where the last run ends.
+fn Runs.free_from(self) -> Int { @run(@run(anchor).previous).end() }
+
+fn Runs.link_last(edit self, id: RunId) {
+  last = @run(anchor).previous
+  @join(last, id)
+  @join(id, anchor)
+}
+
+fn Runs.unlink(edit self, id: RunId) { @join(@run(id).previous, @run(id).next) }
+
+fn Runs.join(edit self, earlier: RunId, later: RunId) {
+  @run(earlier).next = later
+  @run(later).previous = earlier
+}
