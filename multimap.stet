@@ -58,6 +58,75 @@ pub inline fn MultiMap.extend(edit self, key: K.Lookup, values: [V]) {
   @value_count += values.size
 }
 
+// Removes the key's oldest value that equals `value`, and returns false if there isn't one. Like
+// every removal, it keeps the rest in order, and removes the key along with its last value.
+pub fn MultiMap.remove<K: TableKey, V: Plain + Equal>(
+  edit self,
+  key: K.Lookup,
+  value: V,
+) -> ignorable Bool {
+  at = @find(key) else return false
+  index = @values_at(at).find(value) else return false
+  @remove_value(at, index)
+  true
+}
+
+// Removes and returns `get(key)[index]`, or returns none if there's no such value.
+pub fn MultiMap.remove_at(edit self, key: K.Lookup, index: Int) -> ignorable V? {
+  at = try @find(key)
+  value = copy try @values_at(at).get(index)
+  @remove_value(at, index)
+  value
+}
+
+// Removes a key and all its values, and returns how many it had.
+pub fn MultiMap.remove_key(edit self, key: K.Lookup) -> ignorable Size {
+  at = @find(key) else return 0
+  count = @values_at(at).size
+  if @slots.payload(at) is :run(id) { @runs.close(id) }
+  @slots.remove(at)
+  @value_count -= count
+  count
+}
+
+// Removes the key's values for which `keep` returns false, in one pass from oldest to newest.
+pub fn MultiMap.retain(edit self, key: K.Lookup, keep: fn(V) -> Bool) {
+  at = @find(key) else return
+  match @slots.payload(at) {
+    :lone([value]) => if not keep(value) { @remove_value(at, 0) }
+    :run(id) => {
+      @value_count -= @runs.retain(id, keep)
+      @settle(at, id)
+    }
+  }
+}
+
+fn MultiMap.remove_value(edit self, at: Int, index: Int) {
+  match @slots.payload(at) {
+    :lone(_) => @slots.remove(at)
+    :run(id) => {
+      @runs.remove_at(id, index)
+      @settle(at, id)
+    }
+  }
+
+  @value_count -= 1
+}
+
+// Frees what a run no longer needs after it has lost values. A last value goes back to the slot.
+fn MultiMap.settle(edit self, at: Int, id: RunId) {
+  match @runs.values(id) {
+    [] => @slots.remove(at)
+    [last] => @slots.payload(at) = :lone([last])
+    else => {
+      @runs.trim(id)
+      return
+    }
+  }
+
+  @runs.close(id)
+}
+
 fn MultiMap.find(self, key: K.Lookup) -> Int? { @slots.find(key, @slots.hash_of(key)) }
 
 fn MultiMap.values_at(self, at: Int) -> [V] {

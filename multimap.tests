@@ -31,3 +31,46 @@ test "keys can be compound, and values can be records" {
   expect readings.get(("roof", 2)).map(reading => reading.degrees) == [1.5, 2.5]
   expect not readings.has(("roof", 3))
 }
+
+test "removing a value keeps the others in order" {
+  var index = MultiMap<Text, u32>.new()
+  index.extend("red", [1, 2, 3, 2, 4, 5, 6])
+  expect index.remove("red", 2) and index.get("red") == [1, 3, 2, 4, 5, 6]
+  expect index.remove_at("red", 4) == 5 and index.get("red") == [1, 3, 2, 4, 6]
+  index.retain("red", value => value % 2 == 0)
+  expect index.get("red") == [2, 4, 6] and index.value_count == 3
+}
+
+test "removing what isn't there changes nothing" {
+  values = List.filled(each(1, 3), u32(7))
+  var index = MultiMap<Text, u32>.new()
+  index.extend("red", values)
+  expect not index.remove("red", 8) and not index.remove("blue", 7)
+  expect index.remove_at("red", each(-1, values.size, Int.min_value(), Int.max_value())) is none
+  expect index.remove_at("blue", 0) is none and index.remove_key("blue") == 0
+  index.retain("blue", _ => false)
+  expect index.get("red") == values and index.value_count == values.size
+}
+
+type Removal = by_value | by_index | by_key | by_test
+
+test "a key disappears with its last value" {
+  count = each(1, 2, 5)
+  var index = MultiMap<Text, u32>.new()
+  index.extend("red", List.filled(count, u32(7)))
+  match each(Removal.all) {
+    :by_value => for _ in 0..count { expect index.remove("red", 7) }
+    :by_index => for _ in 0..count { expect index.remove_at("red", 0) == 7 }
+    :by_key => expect index.remove_key("red") == count
+    :by_test => index.retain("red", _ => false)
+  }
+
+  expect not index.has("red") and index.is_empty() and index.value_count == 0
+}
+
+test "a list's last value goes back to the slot" {
+  var index = MultiMap<Text, u32>.new()
+  index.extend("red", [1, 2])
+  index.remove("red", 1)
+  expect index.slots.payload(try index.find("red")) == :lone([2])
+}

@@ -10,14 +10,21 @@ pub type RunId = distinct u32
 // The links form a ring through this run, which has no cells and stays at the array's start.
 const anchor = RunId(0)
 
-type Run { start: Size, size: Size, capacity: Size, previous: RunId, next: RunId }
+type Run {
+  start: Size = 0,
+  size: Size = 0,
+  capacity: Size = 0,
+  previous: RunId = anchor,
+  next: RunId = anchor,
+}
 
 fn Run.end(self) -> Int { @start + @capacity }
 
 pub type Runs<V: Plain> {
   cells: List<V> = [],
-  records: List<Run> = [Run { start: 0, size: 0, capacity: 0, previous: anchor, next: anchor }],
-  reserved: Size = 0,  // The sum of the runs' capacities.
+  records: List<Run> = [Run {}],
+  reserved: Size = 0,        // The sum of the runs' capacities.
+  closed: List<RunId> = [],  // The ids that are free to be used again.
 }
 
 // The capacity that a run is given when it's resized. It grows by a proportion so that relocations
@@ -40,9 +47,9 @@ pub fn Runs.values(self, id: RunId) -> [V] {
 
 // Starts a run after all the others.
 pub fn Runs.open(edit self, first: V, rest: [V]) -> RunId {
-  id = RunId(u32.of(@records.size) else panic("a multimap holds fewer than 2^32 lists"))
+  id = @closed.pop() else { @add_record() }
   start = @free_from()
-  @records.push(Run { start, size: 1 + rest.size, capacity: 0, previous: anchor, next: anchor })
+  @run(id) = Run { start, size: 1 + rest.size }
   @link_last(id)
   @grow_last(id, capacity_for(1 + rest.size), first)
   @cells[start] = first
@@ -56,6 +63,53 @@ pub inline fn Runs.extend(edit self, id: RunId, values: [V]) {
   edit run = @run(id)
   @cells[run.start + run.size..run.start + size].copy_from(values)
   run.size = size
+}
+
+// Removes a value by moving the shorter side of the run over it, so either end takes constant time.
+// Follow it with `trim` or `close`.
+pub fn Runs.remove_at(edit self, id: RunId, index: Int) {
+  require 0 <= index < @values(id).size
+
+  edit run = @run(id)
+  after = run.size - 1 - index
+  if index < after {
+    @cells.copy_items(run.start, run.start + 1, index)
+    run.start += 1
+    run.capacity -= 1
+    @reserved -= 1
+  } else {
+    @cells.copy_items(run.start + index + 1, run.start + index, after)
+  }
+
+  run.size -= 1
+}
+
+// Returns how many values it removed. Follow it with `trim` or `close`.
+pub fn Runs.retain(edit self, id: RunId, keep: fn(V) -> Bool) -> Size {
+  run = @run(id)
+  edit values = @cells[run.start..run.start + run.size]
+  var kept = 0
+  for index in 0..values.size {
+    value = values[index]
+    values[kept] = value
+    kept += Int(keep(value))
+  }
+
+  @run(id).size = kept
+  run.size - kept
+}
+
+// Gives up some of a run's spare room, if it's less than half full.
+pub fn Runs.trim(edit self, id: RunId) {
+  run = @run(id)
+  if run.capacity > 2 * run.size { @set_capacity(id, capacity_for(run.size)) }
+}
+
+// Abandons a run's cells, and frees its id.
+pub fn Runs.close(edit self, id: RunId) {
+  @set_capacity(id, 0)
+  @unlink(id)
+  @closed.push(id)
 }
 
 // Grows a run in place if `size` values fit before the next run, and otherwise relocates it.
@@ -99,6 +153,12 @@ fn Runs.set_capacity(edit self, id: RunId, capacity: Size) {
 }
 
 fn Runs.run(self, id: RunId) -> edit Run { @records[Int(id)] }
+
+fn Runs.add_record(edit self) -> RunId {
+  id = u32.of(@records.size) else panic("a multimap holds fewer than 2^32 lists")
+  @records.push(Run {})
+  RunId(id)
+}
 
 // Where the last run ends.
 fn Runs.free_from(self) -> Int { @run(@run(anchor).previous).end() }

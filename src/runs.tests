@@ -30,3 +30,22 @@ test "a run grows into all the space that its neighbor abandoned, and no further
   expect runs.values(left) == [1, 2, 3, 4, 5, 6, 7]
   expect runs.values(middle) == [11, 12, 13, 14] and runs.values(right) == [21, 22]
 }
+
+test "a new run reuses the id and the cells of a last run that was closed" {
+  var runs = Runs<Int>.new()
+  _ = runs.open(0, [0; 20])
+  first = runs.open(1, [2])
+  cell_count = runs.cell_count()
+  runs.close(first)
+  expect runs.open(3, [4]) == first and runs.cell_count() == cell_count
+}
+
+test "a run gives up room only when it's less than half full" {
+  var runs = Runs<Int>.new()
+  id = runs.open(1, [2, 3, 4, 5, 6, 7, 8])
+  for (size, capacity) in [(7, 12), (6, 12), (5, 7)] {
+    runs.remove_at(id, size)
+    runs.trim(id)
+    expect runs.run(id).capacity == capacity
+  }
+}
