@@ -10,6 +10,12 @@ import ./hashing { TableKey }
 import ./src/runs { RunId, Runs }
 import ./src/slots { Slots }
 
+pub type Percent = runs.Percent
+
+// The state of the shared array. A cell has room for one value, and is wasted if no list owns it.
+// `compactions` counts from when the map was made.
+pub data Space { cells: Size, wasted: Size, compactions: Size }
+
 // A lone value is an array so that it can be lent as a slice. A run has at least two values.
 type Values<V: Plain> = lone([V; 1]) | run(RunId)
 
@@ -20,9 +26,21 @@ pub type MultiMap<K: TableKey, V: Plain> {
   pub readonly value_count: Size = 0,
 }
 
+// The map compacts its shared array whenever more than `max_waste_percent` of it is wasted. A lower
+// threshold saves memory and compacts more often: 0 compacts at any waste, and 100 never does.
+//
 // The seed decides which slots the keys get.
-pub fn MultiMap.new(seed: u64 = 0) -> MultiMap<K, V> {
-  MultiMap { slots: Slots.new(seed), runs: Runs.new() }
+pub fn MultiMap.new(max_waste_percent: Percent = 25, seed: u64 = 0) -> MultiMap<K, V> {
+  MultiMap { slots: Slots.new(seed), runs: Runs.new(max_waste_percent) }
+}
+
+// Changes the threshold, and compacts at once if the waste is past the new one.
+pub fn MultiMap.set_max_waste_percent(edit self, percent: Percent) {
+  @runs.set_max_waste_percent(percent)
+}
+
+pub fn MultiMap.space(self) -> Space {
+  Space { cells: @runs.cell_count(), wasted: @runs.wasted(), compactions: @runs.compactions }
 }
 
 pub fn MultiMap.key_count(self) -> Size { @slots.size }

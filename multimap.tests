@@ -18,7 +18,7 @@ test "a key that was given no values isn't there" {
 test "lone values take no space in the shared array" {
   var index = MultiMap<Int, Int>.new()
   for key in 0..1000 { index.append(key, -key) }
-  expect index.runs.cell_count() == 0
+  expect index.space().cells == 0
   for key in 0..1000 { expect index.get(key) == [-key] }
 }
 
@@ -73,4 +73,34 @@ test "a list's last value goes back to the slot" {
   index.extend("red", [1, 2])
   index.remove("red", 1)
   expect index.slots.payload(try index.find("red")) == :lone([2])
+}
+
+// Makes four lists, of three cells each.
+fn four_pairs(max_waste_percent: Percent) -> MultiMap<Int, Int> {
+  var index = MultiMap<Int, Int>.new(max_waste_percent)
+  for key in 0..4 { index.extend(key, [key, key + 10]) }
+  index
+}
+
+test "waste has to pass the threshold, and not just reach it" {
+  var at_threshold = four_pairs(25), past_threshold = four_pairs(24)
+  at_threshold.remove_key(1)
+  past_threshold.remove_key(1)
+  expect at_threshold.space() == Space { cells: 12, wasted: 3, compactions: 0 }
+  expect past_threshold.space() == Space { cells: 9, wasted: 0, compactions: 1 }
+  for key in [0, 2, 3] { expect past_threshold.get(key) == [key, key + 10] }
+}
+
+test "a threshold of 100 never compacts, until it's lowered" {
+  var index = four_pairs(100)
+  for key in 0..4 { index.remove_key(key) }
+  expect index.space() == Space { cells: 12, wasted: 12, compactions: 0 }
+  index.set_max_waste_percent(99)
+  expect index.space() == Space { cells: 0, wasted: 0, compactions: 1 }
+}
+
+test "lists that grow in turn seldom compact, even at a threshold of 0" {
+  var index = MultiMap<Int, Int>.new(max_waste_percent: 0)
+  for value in 0..20_000 { index.append(value % 2, value) }
+  expect index.space().compactions < 50
 }

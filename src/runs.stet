@@ -4,6 +4,8 @@
 // The runs' records are linked in the order of their cells, so a run can see the gap that follows
 // it. Callers hold a run's id, which stays the same when the run moves.
 
+pub type Percent = Int where 0 <= it <= 100
+
 // It has 32 bits so that it fits in a slot in place of a lone u32.
 pub type RunId = distinct u32
 
@@ -25,6 +27,9 @@ pub type Runs<V: Plain> {
   records: List<Run> = [Run {}],
   reserved: Size = 0,        // The sum of the runs' capacities.
   closed: List<RunId> = [],  // The ids that are free to be used again.
+  max_waste_percent: Percent,
+  pub readonly compactions: Size = 0,
+  peak: Size = 0,  // The most cells that a compaction has met since memory was last freed.
 }
 
 // The capacity that a run is given when it's resized. It grows by a proportion so that relocations
@@ -35,7 +40,12 @@ fn capacity_for(size: Size) -> Int {
   size + size / 2
 }
 
-pub fn Runs.new() -> Runs<V> { Runs {} }
+pub fn Runs.new(max_waste_percent: Percent) -> Runs<V> { Runs { max_waste_percent } }
+
+pub fn Runs.set_max_waste_percent(edit self, percent: Percent) {
+  @max_waste_percent = percent
+  @compact_if_due()
+}
 
 pub fn Runs.cell_count(self) -> Size { @cells.size }
 pub fn Runs.wasted(self) -> Size { @cells.size - @reserved }
@@ -103,6 +113,7 @@ pub fn Runs.retain(edit self, id: RunId, keep: fn(V) -> Bool) -> Size {
 pub fn Runs.trim(edit self, id: RunId) {
   run = @run(id)
   if run.capacity > 2 * run.size { @set_capacity(id, capacity_for(run.size)) }
+  @compact_if_due()
 }
 
 // Abandons a run's cells, and frees its id.
@@ -110,6 +121,7 @@ pub fn Runs.close(edit self, id: RunId) {
   @set_capacity(id, 0)
   @unlink(id)
   @closed.push(id)
+  @compact_if_due()
 }
 
 // Grows a run in place if `size` values fit before the next run, and otherwise relocates it.
@@ -126,6 +138,43 @@ fn Runs.make_room(edit self, id: RunId, size: Size) {
   }
 
   @grow_last(id, capacity_for(size), @cells[run.start])
+  @compact_if_due()
+}
+
+fn Runs.compact_if_due(edit self) {
+  // At or under the threshold, nothing changes.
+  claim if 100 * old @reserved >= (100 - old @max_waste_percent) * old @cells.size {
+    identical(self, old self)
+  } else {
+    @compactions == old @compactions + 1
+  }
+
+  if @wasted() * 100 > @cells.size * @max_waste_percent { @compact() }
+}
+
+// Slides the runs together. They keep their spare room, or else each one's next value would
+// relocate it, and soon bring on another compaction.
+fn Runs.compact(edit self) {
+  var id = @run(anchor).next, end = 0
+  while id != anchor {
+    edit run = @run(id)
+    if run.start != end { @cells.copy_items(run.start, end, run.size) }
+    run.start = end
+    end += run.capacity
+    id = run.next
+  }
+
+  @peak = max(@peak, @cells.size)
+  @cells.truncate(end)
+  @compactions += 1
+
+  // Freeing memory copies the array, so it waits until half can be freed.
+  if end <= @peak / 2 { @free_spare_cells() }
+}
+
+fn Runs.free_spare_cells(edit self) {
+  @cells.shrink_to_fit()
+  @peak = 0
 }
 
 // Moves a run to just after the last one, and abandons its old cells.
