@@ -55,6 +55,20 @@ pub fn MultiMap.get(self, key: K.Lookup) -> [V] {
   @values_at(at)
 }
 
+pub data Entry<K, V> { key: read K, values: [V] }
+pub type Entries<K: TableKey, V: Plain> { map: read MultiMap<K, V>, position: Size }
+
+// Visits each key and its values, without copying them. The keys come in no particular order.
+pub fn MultiMap.entries(self) -> Entries<K, V> { Entries { map: self, position: 0 } }
+
+pub Entries<K, V> is Iterator {
+  fn next(edit self) -> Entry<K, V>? {
+    at = try @map.slots.next_position(@position)
+    @position = at + 1
+    Entry { key: @map.slots.key(at), values: @map.values_at(at) }
+  }
+}
+
 // Adds a value after the key's others, even if it's already among them.
 pub fn MultiMap.append(edit self, key: K.Lookup, value: V) { @extend(key, [value]) }
 

@@ -104,3 +104,14 @@ test "lists that grow in turn seldom compact, even at a threshold of 0" {
   for value in 0..20_000 { index.append(value % 2, value) }
   expect index.space().compactions < 50
 }
+
+test "entries visits each key once" {
+  var index = MultiMap<Text, u32>.new()
+  expect index.entries().count() == 0
+  index.extend("red", [1, 2])
+  index.append("blue", 3)
+  index.append("green", 4)
+  index.remove_key("green")
+  lines = index.entries().map(entry => "{entry.key} {entry.values}")
+  expect lines.sorted() == ["blue [3]", "red [1, 2]"]
+}

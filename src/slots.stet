@@ -59,10 +59,13 @@ pub inline fn Slots.find(self, key: K.Lookup, hash: u64) -> Int? {
   }
 }
 
-pub fn Slots.payload(self, at: Int) -> edit P {
-  edit slot = @slots[at] else panic("a position comes from find")
-  slot.payload
+// Returns the first position at or after `start` that holds a key.
+pub fn Slots.next_position(self, start: Int) -> Int? {
+  start + try @slots[start..].find_where(slot => slot is not none)
 }
+
+pub fn Slots.key(self, at: Int) -> read K { @slot(at).key }
+pub fn Slots.payload(self, at: Int) -> edit P { @slot(at).payload }
 
 // Adds a key that `find` didn't find.
 pub fn Slots.insert(edit self, key: K.Lookup, hash: u64, payload: P) {
@@ -84,6 +87,11 @@ pub fn Slots.remove(edit self, at: Int) {
 
   @slots[at] = none
   @size -= 1
+}
+
+fn Slots.slot(self, at: Int) -> edit Slot<K, P> {
+  edit slot = @slots[at] else panic("a position that was found holds a key")
+  slot
 }
 
 fn Slots.home(self, hash: u64) -> Int { Int((hash *% @scatter).mul_high(u64(@groups.size))) }
