@@ -109,8 +109,10 @@ pub fn Runs.retain(edit self, id: RunId, keep: fn(V) -> Bool) -> Size {
   run.size - kept
 }
 
-// Gives up some of a run's spare room, if it's less than half full.
+// Gives up some of a run's spare room, if it's less than half full. An empty run is closed instead.
 pub fn Runs.trim(edit self, id: RunId) {
+  require not @values(id).is_empty()
+
   run = @run(id)
   if run.capacity > 2 * run.size { @set_capacity(id, capacity_for(run.size)) }
   @compact_if_due()

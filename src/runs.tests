@@ -49,3 +49,49 @@ test "a run gives up room only when it's less than half full" {
     expect runs.run(id).capacity == capacity
   }
 }
+
+type Pick = Int where 0 <= it <= 40
+type Step = open(Pick) | extend(Pick, Pick) | remove_at(Pick, Pick) | keep_even(Pick) | close(Pick)
+
+test "runs never share a cell, and every other cell counts as waste" (
+  steps: List<Step>,
+  percent: Percent,
+) {
+  var runs = Runs<Int>.new(percent), ids = List<RunId>()
+  for step in steps {
+    if ids.size < 3 { ids.push(runs.open(0, [1])) }
+    apply(edit runs, step, edit ids)
+
+    var owners = List.filled(runs.cell_count(), 0)
+    for id in ids {
+      run = runs.run(id)
+      expect run.size <= run.capacity <= 2 * run.size
+      for cell in run.start..run.start + run.capacity { owners[cell] += 1 }
+    }
+
+    expect owners.all(count => count <= 1)
+    expect owners.count(count => count == 0) == runs.wasted()
+    expect runs.wasted() <= owners.size * percent / 100
+  }
+}
+
+fn apply(edit runs: Runs<Int>, step: Step, edit ids: List<RunId>) {
+  match step {
+    :open(count) => ids.push(runs.open(0, List.filled_by(count + 1, value => value)))
+    :extend(pick, count) => runs.extend(ids[pick % ids.size], List.filled_by(count, value => value))
+    :remove_at(pick, index) => {
+      id = ids[pick % ids.size]
+      if index < runs.values(id).size { runs.remove_at(id, index) }
+      trim_or_close(edit runs, edit ids, pick % ids.size)
+    }
+    :keep_even(pick) => {
+      _ = runs.retain(ids[pick % ids.size], value => value % 2 == 0)
+      trim_or_close(edit runs, edit ids, pick % ids.size)
+    }
+    :close(pick) => runs.close(ids.remove(pick % ids.size))
+  }
+}
+
+fn trim_or_close(edit runs: Runs<Int>, edit ids: List<RunId>, at: Int) {
+  if runs.values(ids[at]).is_empty() { runs.close(ids.remove(at)) } else { runs.trim(ids[at]) }
+}
