@@ -133,6 +133,24 @@ pub fn MultiMap.retain(edit self, key: K.Lookup, keep: fn(V) -> Bool) {
   }
 }
 
+// Removes every key, and frees the map's memory.
+pub fn MultiMap.clear(edit self) {
+  @slots.clear()
+  @runs.clear()
+  @value_count = 0
+}
+
+// Makes room for `more_keys` new keys, so that adding them doesn't grow the hash table.
+pub fn MultiMap.reserve(edit self, more_keys: Size) { @slots.reserve(more_keys) }
+
+// Frees the memory that was kept for more keys and more lists. It leaves the shared array's waste
+// to the threshold.
+pub fn MultiMap.shrink_to_fit(edit self) {
+  @slots.shrink_to_fit()
+  new_ids = @runs.shrink_to_fit()
+  @slots.edit_payloads((edit values) => if values is :run(id) { values = :run(new_ids[Int(id)]) })
+}
+
 fn MultiMap.remove_value(edit self, at: Int, index: Int) {
   match @slots.payload(at) {
     :lone(_) => @slots.remove(at)

@@ -115,3 +115,13 @@ test "entries visits each key once" {
   lines = index.entries().map(entry => "{entry.key} {entry.values}")
   expect lines.sorted() == ["blue [3]", "red [1, 2]"]
 }
+
+test "a map that was cleared is empty, and keeps its threshold" {
+  var index = four_pairs(100)
+  index.clear()
+  expect index.is_empty() and index.value_count == 0 and not index.has(1)
+  index.extend(1, [5, 6])
+  expect index.get(1) == [5, 6]
+  index.remove_key(1)
+  expect index.space() == Space { cells: 3, wasted: 3, compactions: 0 }
+}

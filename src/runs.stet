@@ -126,6 +126,29 @@ pub fn Runs.close(edit self, id: RunId) {
   @compact_if_due()
 }
 
+// Frees the records of closed runs, and the array's unused allocation. No run changes its cells,
+// but they all get new ids, which the result lists by old id.
+pub fn Runs.shrink_to_fit(edit self) -> List<RunId> {
+  before = replace(edit @records, [Run {}])
+  @records.reserve_exact(before.size - @closed.size - 1)
+  var new_ids = List.filled(before.size, anchor), old_id = before[Int(anchor)].next
+  while old_id != anchor {
+    id = @add_record()
+    @run(id) = before[Int(old_id)]
+    @link_last(id)
+    new_ids[Int(old_id)] = id
+    old_id = before[Int(old_id)].next
+  }
+
+  @closed = []
+  @free_spare_cells()
+  new_ids
+}
+
+pub fn Runs.clear(edit self) {
+  self = Runs { max_waste_percent: @max_waste_percent, compactions: @compactions }
+}
+
 // Grows a run in place if `size` values fit before the next run, and otherwise relocates it.
 fn Runs.make_room(edit self, id: RunId, size: Size) {
   run = @run(id)

@@ -95,3 +95,11 @@ fn apply(edit runs: Runs<Int>, step: Step, edit ids: List<RunId>) {
 fn trim_or_close(edit runs: Runs<Int>, edit ids: List<RunId>, at: Int) {
   if runs.values(ids[at]).is_empty() { runs.close(ids.remove(at)) } else { runs.trim(ids[at]) }
 }
+
+test "shrink_to_fit drops the records of closed runs" {
+  var runs = Runs<Int>.new(max_waste_percent: 100)
+  ids = List.filled_by(10, value => runs.open(value, [value]))
+  for id in ids[..9] { runs.close(id) }
+  new_ids = runs.shrink_to_fit()
+  expect runs.records.size == 2 and runs.values(new_ids[Int(ids[9])]) == [9, 9]
+}

@@ -69,7 +69,7 @@ pub fn Slots.payload(self, at: Int) -> edit P { @slot(at).payload }
 
 // Adds a key that `find` didn't find.
 pub fn Slots.insert(edit self, key: K.Lookup, hash: u64, payload: P) {
-  if @size + @deleted_count >= @capacity() { @rebuild(max(@capacity(), @size + @size / 2 + 1)) }
+  @reserve(1)
   @place(Slot { key: K.from_lookup(key), payload }, hash)
 }
 
@@ -88,6 +88,23 @@ pub fn Slots.remove(edit self, at: Int) {
   @slots[at] = none
   @size -= 1
 }
+
+// Makes sure that `more` keys can be inserted without a rebuild.
+pub fn Slots.reserve(edit self, more: Size) {
+  if @size + @deleted_count + more > @capacity() {
+    @rebuild(max(@capacity(), @size + max(more, @size / 2)))
+  }
+}
+
+pub fn Slots.shrink_to_fit(edit self) { @rebuild(@size) }
+
+pub fn Slots.edit_payloads(edit self, change: fn(edit P)) {
+  for edit each_slot in @slots {
+    if edit each_slot is some(slot) { change(edit slot.payload) }
+  }
+}
+
+pub fn Slots.clear(edit self) { self = Slots.new(@seed) }
 
 fn Slots.slot(self, at: Int) -> edit Slot<K, P> {
   edit slot = @slots[at] else panic("a position that was found holds a key")

@@ -69,3 +69,14 @@ test "keys in another table's order are spread out" {
 
   expect small.size > 1500 and small.longest_search() < 40
 }
+
+test "reserved room is enough, and is given back by shrink_to_fit" {
+  var slots = Slots<Int, Int>.new(0)
+  slots.reserve(600)
+  for key in 0..600 { slots.put(key, key) }
+  expect slots.capacity() == 600
+  for key in 12..600 { slots.remove(try slots.position(key)) }
+  slots.shrink_to_fit()
+  expect slots.capacity() == 12
+  for key in 0..12 { expect slots.payload(try slots.position(key)) == key }
+}

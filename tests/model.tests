@@ -17,6 +17,8 @@ type Step =
   | remove_at(Tag, Position)
   | remove_key(Tag)
   | keep_below(Tag, Item)
+  | reserve(Item)
+  | shrink_to_fit
 
 data Pair { key: Int, value: Int }
 type Model { pairs: List<Pair> = [] }
@@ -41,6 +43,7 @@ fn Model.apply(edit self, step: Step) -> Int? {
       return count
     }
     :keep_below(key, limit) => @pairs.retain(pair => pair.key != key or pair.value < limit)
+    :reserve(_) | :shrink_to_fit => {}
   }
 
   none
@@ -54,6 +57,8 @@ fn apply(edit map: MultiMap<Int, Int>, step: Step) -> Int? {
     :remove_at(key, index) => return map.remove_at(key, index)
     :remove_key(key) => return map.remove_key(key)
     :keep_below(key, limit) => map.retain(key, value => value < limit)
+    :reserve(more) => map.reserve(more)
+    :shrink_to_fit => map.shrink_to_fit()
   }
 
   none
@@ -111,6 +116,7 @@ test "it agrees with a list of pairs over a long run" {
   threshold = each(0, 10, 25, 60, 100)
   var rng = random.new(threshold), steps = List<Step>()
   for turn in 0..1500 {
+    if turn % 100 == 99 { steps.push(:shrink_to_fit) }
     key = rng.below(rng.below(key_count) + 1)
     is_growing = turn % 750 < 300
     steps.push(match rng.below(if is_growing { 20 } else { 5 }) {
