@@ -19,6 +19,7 @@ pub trait Hashed reads { hash(self, seed: u64) -> u64 uses nothing }
 // Hashed type that can be stored and compared meets this trait, with no line of its own.
 pub trait TableKey: Hashed + Owned + Copy + Equal {
   type Lookup
+  lookup(self) -> Self.Lookup uses nothing  // For callers that are generic in the key.
   hash_lookup(key: Self.Lookup, seed: u64) -> u64 uses nothing
   matches(self, key: Self.Lookup) -> Bool uses nothing
   from_lookup(key: Self.Lookup) -> Self uses nothing
@@ -26,6 +27,7 @@ pub trait TableKey: Hashed + Owned + Copy + Equal {
 
 Text is TableKey {
   Lookup = Str
+  fn lookup(self) -> Str { self }
   fn hash_lookup(key: Str, seed: u64) -> u64 { hash_bytes(key, seed) }
   fn matches(self, key: Str) -> Bool { self == key }
   fn from_lookup(key: Str) -> Text { key }
@@ -33,6 +35,7 @@ Text is TableKey {
 
 every other Hashed is TableKey {
   Lookup = Self
+  fn lookup(self) -> Self { self }
   fn hash_lookup(key: Self, seed: u64) -> u64 { key.hash(seed) }
   fn matches(self, key: Self) -> Bool { self == key }
   fn from_lookup(key: Self) -> Self { key }
