@@ -139,7 +139,7 @@ fn hash_items<T: Hashed>(items: [T], seed: u64) -> u64 {
 }
 
 // Reads whole words, which may overlap, in place of a loop over the last few bytes.
-fn hash_bytes(bytes: [u8], seed: u64) -> u64 {
+inline fn hash_bytes(bytes: [u8], seed: u64) -> u64 {
   size = bytes.size
   var state = mix(seed, u64(size))
   if size >= 8 {

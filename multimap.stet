@@ -177,7 +177,7 @@ fn MultiMap.settle(edit self, at: Int, id: RunId) {
   @runs.close(id)
 }
 
-fn MultiMap.find(self, key: K.Lookup) -> Int? { @slots.find(key, @slots.hash_of(key)) }
+inline fn MultiMap.find(self, key: K.Lookup) -> Int? { @slots.find(key, @slots.hash_of(key)) }
 
 fn MultiMap.values_at(self, at: Int) -> [V] {
   match @slots.payload(at) {

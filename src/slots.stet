@@ -11,6 +11,8 @@ import ./group { Group, deleted, empty, lane_count, tag_of }
 // Keys and deleted slots fill at most six slots in eight, so searches are short, and always end.
 const keys_per_group = 6
 
+const batch_size = 64  // How many keys a rebuild moves at a time.
+
 pub data Slot<K, P> { key: K, payload: P }
 
 pub type Slots<K: TableKey, P: Plain> {
@@ -45,8 +47,7 @@ pub inline fn Slots.find(self, key: K.Lookup, hash: u64) -> Int? {
   var index = @home(hash)
 
   // The slots are fetched while the control bytes are, and not after them.
-  @slots.prefetch(index * lane_count)
-  @slots.prefetch(index * lane_count + lane_count / 2)
+  @prefetch_slots(index)
   loop {
     controls = @groups[index]
     for lane in controls.matching(tag_of(hash)) {
@@ -89,10 +90,11 @@ pub fn Slots.remove(edit self, at: Int) {
   @size -= 1
 }
 
-// Makes sure that `more` keys can be inserted without a rebuild.
+// Makes sure that `more` keys can be inserted without a rebuild. A rebuild leaves room for as many
+// keys again, so its cost is constant per key.
 pub fn Slots.reserve(edit self, more: Size) {
   if @size + @deleted_count + more > @capacity() {
-    @rebuild(max(@capacity(), @size + max(more, @size / 2)))
+    @rebuild(max(@capacity(), @size + max(more, @size)))
   }
 }
 
@@ -112,6 +114,11 @@ fn Slots.slot(self, at: Int) -> edit Slot<K, P> {
 }
 
 fn Slots.home(self, hash: u64) -> Int { Int((hash *% @scatter).mul_high(u64(@groups.size))) }
+
+// A group fills from its first lane, so these cover most of its keys.
+fn Slots.prefetch_slots(self, index: Int) {
+  for lane in [0, 2, 4] { @slots.prefetch(index * lane_count + lane) }
+}
 
 fn Slots.group_after(self, index: Int) -> Int {
   if index + 1 == @groups.size { 0 } else { index + 1 }
@@ -137,9 +144,25 @@ fn Slots.rebuild(edit self, capacity: Size) {
   require capacity >= @size
 
   before = replace(edit self, Slots.new(@seed, capacity))
+  var batch = List<Slot<K, P>>()
   for each_slot in take before.slots {
-    slot = take each_slot else continue
-    hash = slot.key.hash(@seed)
-    @place(take slot, hash)
+    batch.push(take each_slot else continue)
+    if batch.size == batch_size { @place_batch(edit batch) }
   }
+
+  @place_batch(edit batch)
+}
+
+// Empties the batch into the table. Each stage has its own loop so that its cache misses overlap.
+fn Slots.place_batch(edit self, edit batch: List<Slot<K, P>>) {
+  require batch.size <= batch_size
+
+  var hashes = [u64(0); batch_size]
+  for index, slot in batch { hashes[index] = slot.key.hash(@seed) }
+  for hash in hashes[..batch.size] {
+    @groups.prefetch(@home(hash))
+    @prefetch_slots(@home(hash))
+  }
+
+  while batch.pop() is some(slot) { @place(slot, hashes[batch.size]) }
 }

@@ -39,7 +39,7 @@ test "a steady turnover of keys doesn't keep growing the table" {
     if key >= 100 { slots.remove(try slots.position(key - 100)) }
   }
 
-  expect slots.size == 100 and slots.capacity() <= 156
+  expect slots.size == 100 and slots.capacity() <= 204
 }
 
 // The most groups that any search has to pass.
