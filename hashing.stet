@@ -16,7 +16,8 @@ import type_parts { Array }
 pub trait Hashed reads { hash(self, seed: u64) -> u64 uses nothing }
 
 // Lets a key be looked up by a borrow of it, so that a Str finds a Text without being copied. Every
-// Hashed type that can be stored and compared meets this trait, with no line of its own.
+// Hashed type that can be stored and compared meets this trait, with no line of its own. In a line
+// of your own, `hash_lookup` has to give the same hash as Hashed does for the stored key.
 pub trait TableKey: Hashed + Owned + Copy + Equal {
   type Lookup
   lookup(self) -> Self.Lookup uses nothing  // For callers that are generic in the key.
