@@ -8,7 +8,7 @@ pub module
 
 import ./hashing { TableKey }
 import ./src/runs { RunId, Runs }
-import ./src/slots { Slots }
+import ./src/slots { Slots, Walk }
 
 pub type Percent = runs.Percent
 
@@ -56,15 +56,14 @@ pub fn MultiMap.get(self, key: K.Lookup) -> [V] {
 }
 
 pub data Entry<K, V> { key: read K, values: [V] }
-pub type Entries<K: TableKey, V: Plain> { map: read MultiMap<K, V>, position: Size }
+pub type Entries<K: TableKey, V: Plain> { map: read MultiMap<K, V>, walk: Walk }
 
 // Visits each key and its values, without copying them. The keys come in no particular order.
-pub fn MultiMap.entries(self) -> Entries<K, V> { Entries { map: self, position: 0 } }
+pub fn MultiMap.entries(self) -> Entries<K, V> { Entries { map: self, walk: Walk {} } }
 
 pub Entries<K, V> is Iterator {
   fn next(edit self) -> Entry<K, V>? {
-    at = try @map.slots.next_position(@position)
-    @position = at + 1
+    at = try @map.slots.next_position(edit @walk)
     Entry { key: @map.slots.key(at), values: @map.values_at(at) }
   }
 }

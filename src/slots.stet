@@ -11,7 +11,8 @@ import ./group { Group, deleted, empty, lane_count, tag_of }
 // Keys and deleted slots fill at most six slots in eight, so searches are short, and always end.
 const keys_per_group = 6
 
-const batch_size = 64  // How many keys a rebuild moves at a time.
+const batch_size = 64      // How many keys a rebuild moves at a time.
+const walk_lookahead = 16  // How many steps ahead a walk prefetches.
 
 pub data Slot<K, P> { key: K, payload: P }
 
@@ -22,8 +23,8 @@ pub type Slots<K: TableKey, P: Plain> {
   deleted_count: Size = 0,
   seed: u64,
 
-  // Each size of table orders the keys differently. Otherwise, copying a large table into a growing
-  // one would pile the first keys into a few groups, and take quadratic time.
+  // An odd multiplier that makes a key's home depend on all of its hash. Each size of table has its
+  // own, so that keys which are neighbors in one table don't pile up in a smaller one.
   scatter: u64,
 }
 
@@ -42,7 +43,7 @@ pub fn Slots.capacity(self) -> Size { @groups.size * keys_per_group }
 
 pub fn Slots.hash_of(self, key: K.Lookup) -> u64 { K.hash_lookup(key, @seed) }
 
-// Returns the position of the key's slot, which is good until a key is next inserted.
+// Returns the position of the key's slot, which is good until the table is next rebuilt.
 pub inline fn Slots.find(self, key: K.Lookup, hash: u64) -> Int? {
   var index = @home(hash)
 
@@ -60,10 +61,30 @@ pub inline fn Slots.find(self, key: K.Lookup, hash: u64) -> Int? {
   }
 }
 
-// Returns the first position at or after `start` that holds a key.
-pub fn Slots.next_position(self, start: Int) -> Int? {
-  start + try @slots[start..].find_where(slot => slot is not none)
+// How far a visit to all the keys has got.
+pub data Walk { step: Size = 0, lane: Size = 0 }
+
+// Returns the position of the walk's next key. Groups are visited in bit-reversed order, so that
+// the keys so far are always spread over the whole table. From first to last, merging them into
+// another table of this size would fill up one end of it, and take quadratic time.
+pub fn Slots.next_position(self, edit walk: Walk) -> Int? {
+  bits = u64(@groups.size).bit_width()
+  while walk.step < (1 << bits) {
+    index = reverse_low_bits(walk.step, bits)
+    while index < @groups.size and walk.lane < lane_count {
+      at = index * lane_count + walk.lane
+      walk.lane += 1
+      if @slots[at] is not none { return at }
+    }
+
+    walk = Walk { step: walk.step + 1 }
+    @prefetch_slots(reverse_low_bits(walk.step + walk_lookahead, bits))
+  }
+
+  none
 }
+
+fn reverse_low_bits(n: Size, bits: Int) -> Int { Int(u64(n).reverse_bits() >> (64 - bits)) }
 
 pub fn Slots.key(self, at: Int) -> read K { @slot(at).key }
 pub fn Slots.payload(self, at: Int) -> edit P { @slot(at).payload }

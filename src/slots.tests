@@ -80,3 +80,23 @@ test "reserved room is enough, and is given back by shrink_to_fit" {
   expect slots.capacity() == 12
   for key in 0..12 { expect slots.payload(try slots.position(key)) == key }
 }
+
+test "a walk visits each key once, whatever the table's size" {
+  count = each(0..60)
+  var slots = Slots<Int, Int>.new(0, count), walk = Walk {}, seen = List<Int>()
+  for key in 0..count { slots.put(key, key) }
+  while slots.next_position(edit walk) is some(at) { seen.push(slots.payload(at)) }
+  expect seen.sorted() == List.filled_by(count, key => key)
+}
+
+test "keys that are merged from a table of the same size are spread out" {
+  var merged = Slots<Int, Int>.new(0, 12_000), other = Slots<Int, Int>.new(0, 12_000)
+  for key in 0..9000 {
+    merged.put(key, 0)
+    other.put(9000 + key, 0)
+  }
+
+  var walk = Walk {}
+  for _ in 0..2000 { merged.put(other.key(try other.next_position(edit walk)), 0) }
+  expect merged.longest_search() < 40
+}

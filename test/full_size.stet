@@ -54,8 +54,23 @@ fn long_queues() {
   verify(map.value_count == 2 * million and map.space().cells <= 4 * million)
 }
 
+// Two tables of one size give a key the same home, so this would take quadratic time if `entries`
+// went through the slots from first to last.
+fn merged_indexes() {
+  count = 1_200_000
+  var merged = MultiMap<Int, Int>.new(), other = MultiMap<Int, Int>.new()
+  for key in 0..count {
+    merged.append(key, key)
+    other.append(count + key, count + key)
+  }
+
+  for entry in other.entries() { merged.extend(entry.key, entry.values) }
+  for key in 0..2 * count { verify(merged.get(key) == [key]) }
+}
+
 fn main() {
   for threshold in [0, 25, 100] { tag_index(threshold) }
   many_short_lists()
   long_queues()
+  merged_indexes()
 }
