@@ -34,3 +34,13 @@ test "the seed changes the hash" {
 fn all_differ<K: Hashed>(keys: [K]) -> Bool {
   Set.of(keys.map(key => key.hash(0))).size == keys.size
 }
+
+test "a key is found by its own lookup" (text: Text, narrow: u32, wide: u64, seed: u64) {
+  expect finds_itself(text, seed) and finds_itself((text, narrow, wide), seed)
+}
+
+fn finds_itself<K: TableKey>(key: K, seed: u64) -> Bool {
+  key.matches(key.lookup())
+    and K.from_lookup(key.lookup()) == key
+    and K.hash_lookup(key.lookup(), seed) == key.hash(seed)
+}

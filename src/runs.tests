@@ -103,3 +103,13 @@ test "shrink_to_fit drops the records of closed runs" {
   new_ids = runs.shrink_to_fit()
   expect runs.records.size == 2 and runs.values(new_ids[Int(ids[9])]) == [9, 9]
 }
+
+test "a run relocates into abandoned cells at the array's end" {
+  var runs = Runs<Int>.new(max_waste_percent: 100)
+  left = runs.open(1, [2])
+  middle = runs.open(8, [9])
+  runs.close(runs.open(0, [0; 19]))
+  runs.extend(left, [3, 4])
+  expect runs.run(left).start == 6 and runs.cell_count() == 36
+  expect runs.values(left) == [1, 2, 3, 4] and runs.values(middle) == [8, 9]
+}
