@@ -48,7 +48,7 @@ pub fn MultiMap.is_empty(self) -> Bool { @slots.size == 0 }
 pub fn MultiMap.has(self, key: K.Lookup) -> Bool { @find(key) is not none }
 
 // Returns the key's values, oldest first, without copying them. It's empty if the key isn't there.
-pub fn MultiMap.get(self, key: K.Lookup) -> [V] {
+pub inline fn MultiMap.get(self, key: K.Lookup) -> [V] {
   from self
 
   at = @find(key) else return []
@@ -178,7 +178,7 @@ fn MultiMap.settle(edit self, at: Int, id: RunId) {
 
 inline fn MultiMap.find(self, key: K.Lookup) -> Int? { @slots.find(key, @slots.hash_of(key)) }
 
-fn MultiMap.values_at(self, at: Int) -> [V] {
+inline fn MultiMap.values_at(self, at: Int) -> [V] {
   match @slots.payload(at) {
     :lone(value) => value[..]
     :run(id) => @runs.values(id)

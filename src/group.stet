@@ -26,20 +26,15 @@ pub fn tag_of(hash: u64) -> u8 {
   u8.wrap(hash) | 0x80
 }
 
-pub fn Group.new() -> Group {
-  claim every lane in 0..8 { result.byte(lane) == empty }
+// The group that starts at any byte of a table's control bytes.
+pub inline fn Group.at(controls: [u8], start: Int) -> Group {
+  require 0 <= start <= controls.size - lane_count
+  tested claim every lane in 0..8 { result.byte(lane) == controls[start + lane] }
 
-  Group { bytes: 0 }
+  Group { bytes: controls.load_le64(start) }
 }
 
 pub fn Group.byte(self, lane: Lane) -> u8 { u8.wrap(@bytes >> (lane * 8)) }
-
-pub fn Group.set(edit self, lane: Lane, byte: u8) {
-  claim @byte(lane) == byte
-  claim every other in 0..8 { other == lane or @byte(other) == (old self).byte(other) }
-
-  @bytes = (@bytes & ~(u64(0xff) << (lane * 8))) | (u64(byte) << (lane * 8))
-}
 
 // The lanes whose control byte is `byte`.
 pub fn Group.matching(self, byte: u8) -> Lanes {
@@ -53,9 +48,9 @@ pub fn Group.matching(self, byte: u8) -> Lanes {
 }
 
 pub fn Group.has_empty(self) -> Bool {
-  claim result == any lane in 0..8 { @byte(lane) == empty }
+  tested claim result == any lane in 0..8 { @byte(lane) == empty }
 
-  @matching(empty).bits != 0
+  (@bytes -% low_bits) & ~@bytes & high_bits != 0
 }
 
 // The lanes that hold no key.
@@ -64,6 +59,10 @@ pub fn Group.vacant(self) -> Lanes {
 
   Lanes { bits: ~@bytes & high_bits }
 }
+
+// How many lanes come before the first of these, or after the last. Both are 8 if there are none.
+pub fn Lanes.count_before(self) -> Int { @bits.trailing_zeros() / 8 }
+pub fn Lanes.count_after(self) -> Int { @bits.leading_zeros() / 8 }
 
 pub Lanes is Iterator {
   fn next(edit self) -> Lane? {

@@ -1,125 +1,106 @@
 // An open-addressed hash table that keeps each key and its payload in the slot itself.
 //
-// Slots come in groups of eight. A search starts at the key's home group, and goes on to the next
-// until it has seen a group with an empty slot.
+// Each slot has a control byte. A search reads those eight at a time, from the key's home slot up,
+// until it has seen a group with an empty one. Most keys are within a slot or two of their homes,
+// so a search can fetch the right slot while it's still waiting for the control bytes.
 
+import hint
 import splitmix
 
 import ../hashing { TableKey }
 import ./group { Group, deleted, empty, lane_count, tag_of }
 
-// Keys and deleted slots fill at most six slots in eight, so searches are short, and always end.
-const keys_per_group = 6
+// Keys and deleted slots number at most three for every four homes, so searches are short.
+const keys_per_four_homes = 3
+const min_capacity = 6
 
-const batch_size = 64      // How many keys a rebuild moves at a time.
-const walk_lookahead = 16  // How many steps ahead a walk prefetches.
+const walk_block = 32     // How many neighboring slots a walk visits at a time.
+const walk_lookahead = 4  // How many blocks ahead a walk prefetches.
 
 pub data Slot<K, P> { key: K, payload: P }
 
 pub type Slots<K: TableKey, P: Plain> {
-  groups: List<Group>,
-  slots: List<Slot<K, P>?>,
+  // Searches don't wrap around. Keys that overflow the last home go in extra slots after it.
+  slots: List<Slot<K, P>?> = [],
+
+  // A byte for each slot, and then an empty group that ends any search. A new table has none.
+  controls: List<u8> = [],
+  home_count: Size = 0,
   pub readonly size: Size = 0,
-  deleted_count: Size = 0,
+  room: Size = 0,  // How many more of the empty slots may be filled.
   seed: u64,
-
-  // An odd multiplier that makes a key's home depend on all of its hash. Each size of table has its
-  // own, so that keys which are neighbors in one table don't pile up in a smaller one.
-  scatter: u64,
 }
 
-pub fn Slots.new(seed: u64, capacity: Size = 0) -> Slots<K, P> {
-  group_count = max(capacity.ceil_div(keys_per_group), 1)
-  Slots {
-    groups: List.filled(group_count, Group.new()),
-    slots: List<Slot<K, P>?>.filled(group_count * lane_count, none),
-    seed,
-    scatter: splitmix.mix(u64(group_count)) | 1,
-  }
-}
+pub fn Slots.new(seed: u64) -> Slots<K, P> { Slots { seed } }
 
 // How many keys the table can hold without growing.
-pub fn Slots.capacity(self) -> Size { @groups.size * keys_per_group }
+pub fn Slots.capacity(self) -> Size { @home_count / 4 * keys_per_four_homes }
 
-pub fn Slots.hash_of(self, key: K.Lookup) -> u64 { K.hash_lookup(key, @seed) }
+pub inline fn Slots.hash_of(self, key: K.Lookup) -> u64 { K.hash_lookup(key, @seed) }
 
 // Returns the position of the key's slot, which is good until the table is next rebuilt.
 pub inline fn Slots.find(self, key: K.Lookup, hash: u64) -> Int? {
-  var index = @home(hash)
-
-  // The slots are fetched while the control bytes are, and not after them.
-  @prefetch_slots(index)
-  loop {
-    controls = @groups[index]
+  var start = @home(hash)
+  @slots.prefetch(start)
+  @slots.prefetch(start + 2)
+  while start <= @controls.size - lane_count {
+    controls = Group.at(@controls, start)
     for lane in controls.matching(tag_of(hash)) {
-      at = index * lane_count + lane
-      if @slots[at] is some(slot) and slot.key.matches(key) { return at }
+      if @slots[start + lane] is some(slot) and slot.key.matches(key) { return start + lane }
     }
 
-    if controls.has_empty() { return none }
-    index = @group_after(index)
-  }
-}
-
-// How far a visit to all the keys has got.
-pub data Walk { step: Size = 0, lane: Size = 0 }
-
-// Returns the position of the walk's next key. Groups are visited in bit-reversed order, so that
-// the keys so far are always spread over the whole table. From first to last, merging them into
-// another table of this size would fill up one end of it, and take quadratic time.
-pub fn Slots.next_position(self, edit walk: Walk) -> Int? {
-  bits = u64(@groups.size).bit_width()
-  while walk.step < (1 << bits) {
-    index = reverse_low_bits(walk.step, bits)
-    while index < @groups.size and walk.lane < lane_count {
-      at = index * lane_count + walk.lane
-      walk.lane += 1
-      if @slots[at] is not none { return at }
-    }
-
-    walk = Walk { step: walk.step + 1 }
-    @prefetch_slots(reverse_low_bits(walk.step + walk_lookahead, bits))
+    if controls.has_empty() { break }
+    start += lane_count
   }
 
   none
 }
 
-fn reverse_low_bits(n: Size, bits: Int) -> Int { Int(u64(n).reverse_bits() >> (64 - bits)) }
-
-pub fn Slots.key(self, at: Int) -> read K { @slot(at).key }
-pub fn Slots.payload(self, at: Int) -> edit P { @slot(at).payload }
+pub inline fn Slots.key(self, at: Int) -> read K { @slot(at).key }
+pub inline fn Slots.payload(self, at: Int) -> edit P { @slot(at).payload }
 
 // Adds a key that `find` didn't find.
-pub fn Slots.insert(edit self, key: K.Lookup, hash: u64, payload: P) {
+pub inline fn Slots.insert(edit self, key: K.Lookup, hash: u64, payload: P) {
   @reserve(1)
-  @place(Slot { key: K.from_lookup(key), payload }, hash)
+  at = @vacancy(@home(hash))
+  @room -= Int(@controls[at] == empty)
+  @controls[at] = tag_of(hash)
+  @slots[at] = Slot { key: K.from_lookup(key), payload }
+  @size += 1
 }
 
+// No other key moves, so the order of a walk stays the same.
 pub fn Slots.remove(edit self, at: Int) {
   require @slots[at] is not none
 
   // A search only goes past a group that has no empty slot, so such a group mustn't gain one.
-  edit controls = @groups[at / lane_count]
-  if controls.has_empty() {
-    controls.set(at % lane_count, empty)
+  after = Group.at(@controls, at).matching(empty).count_before()
+  before = if at < lane_count {
+    at
   } else {
-    controls.set(at % lane_count, deleted)
-    @deleted_count += 1
+    Group.at(@controls, at - lane_count).matching(empty).count_after()
   }
 
+  can_be_empty = before + after < lane_count
+  @controls[at] = if can_be_empty { empty } else { deleted }
+  @room += Int(can_be_empty)
   @slots[at] = none
   @size -= 1
 }
 
-// Makes sure that `more` keys can be inserted without a rebuild. A rebuild leaves room for as many
-// keys again, so its cost is constant per key.
-pub fn Slots.reserve(edit self, more: Size) {
-  if @size + @deleted_count + more > @capacity() {
-    @rebuild(max(@capacity(), @size + max(more, @size)))
+// Makes sure that `more` keys can be inserted without a rebuild. A rebuild leaves room for half as
+// many keys again, so its cost is constant per key.
+pub inline fn Slots.reserve(edit self, more: Size) {
+  if more > @room {
+    @rebuild(max(max(@capacity(), min_capacity), @size + max(more, @size / 2)))
   }
 }
 
-pub fn Slots.shrink_to_fit(edit self) { @rebuild(@size) }
+pub fn Slots.shrink_to_fit(edit self) {
+  @rebuild(@size)
+  @slots.shrink_to_fit()
+  @controls.shrink_to_fit()
+}
 
 pub fn Slots.edit_payloads(edit self, change: fn(edit P)) {
   for edit each_slot in @slots {
@@ -129,61 +110,116 @@ pub fn Slots.edit_payloads(edit self, change: fn(edit P)) {
 
 pub fn Slots.clear(edit self) { self = Slots.new(@seed) }
 
-fn Slots.slot(self, at: Int) -> edit Slot<K, P> {
+// How far a visit to all the keys has got. `left` has a bit for each key of the block that's to
+// come.
+pub data Walk { step: Size = 0, block_start: Size = 0, left: u64 = 0 }
+
+// Returns the position of the walk's next key. Blocks are visited in bit-reversed order, so that
+// the keys so far are always spread over the whole range of hashes. From first to last, adding them
+// to another table would fill up one end of it, and take quadratic time.
+pub inline fn Slots.next_position(self, edit walk: Walk) -> Int? {
+  if walk.left == 0 { walk = try @next_block(walk.step) }
+  at = walk.block_start + walk.left.trailing_zeros()
+  walk.left &= walk.left - 1
+  at
+}
+
+// Goes on to the next block that has any keys.
+fn Slots.next_block(self, first_step: Size) -> Walk? {
+  bits = u64(@slots.size / walk_block + 1).bit_width()
+  for step in first_step..1 << bits {
+    ahead = reverse_low_bits(step + walk_lookahead, bits) * walk_block
+    @controls.prefetch(ahead)
+    for at in ahead..min(ahead + walk_block, @slots.size) { @slots.prefetch(at) }
+
+    block_start = reverse_low_bits(step, bits) * walk_block
+    left = @keys_between(block_start, min(block_start + walk_block, @slots.size))
+    if left != 0 { return Walk { step: step + 1, block_start, left } }
+  }
+
+  none
+}
+
+fn reverse_low_bits(n: Size, bits: Int) -> Int { Int(u64(n).reverse_bits() >> (64 - bits)) }
+
+// A bit for each slot from `start` that holds a key.
+inline fn Slots.keys_between(self, start: Int, end: Int) -> u64 {
+  var bits: u64 = 0
+  for at in start..end { bits |= u64(@controls[at] >> 7) << (at - start) }
+  bits
+}
+
+inline fn Slots.slot(self, at: Int) -> edit Slot<K, P> {
   edit slot = @slots[at] else panic("a position that was found holds a key")
   slot
 }
 
-fn Slots.home(self, hash: u64) -> Int { Int((hash *% @scatter).mul_high(u64(@groups.size))) }
-
-// A group fills from its first lane, so these cover most of its keys.
-fn Slots.prefetch_slots(self, index: Int) {
-  for lane in [0, 2, 4] { @slots.prefetch(index * lane_count + lane) }
+// The multiplier makes a home depend on all of the hash. Homes are in the same order in a table of
+// any size, so a rebuild goes through memory in order.
+inline fn Slots.home(self, hash: u64) -> Int {
+  Int((hash *% splitmix.increment).mul_high(u64(@home_count)))
 }
 
-fn Slots.group_after(self, index: Int) -> Int {
-  if index + 1 == @groups.size { 0 } else { index + 1 }
-}
-
-inline fn Slots.place(edit self, take slot: Slot<K, P>, hash: u64) {
-  var index = @home(hash)
+// The first slot from `home` up that has no key. It's added if all of them have one.
+inline fn Slots.vacancy(edit self, home: Int) -> Int {
+  var start = home
   loop {
-    if @groups[index].vacant().first() is some(lane) {
-      if @groups[index].byte(lane) == deleted { @deleted_count -= 1 }
-      @groups[index].set(lane, tag_of(hash))
-      @slots[index * lane_count + lane] = slot
-      @size += 1
-      return
+    if Group.at(@controls, start).vacant().first() is some(lane) {
+      if start + lane == @slots.size { @add_slot() }
+      return start + lane
     }
 
-    index = @group_after(index)
+    start += lane_count
   }
 }
 
-// Moves the keys to a new table, which has no deleted slots.
+fn Slots.add_slot(edit self) {
+  hint.no_inline()
+  @slots.push(none)
+  @controls.push(empty)
+}
+
+// Moves each key to its home in a table for `capacity` keys, which has no deleted slots. It works
+// in place, so that growing doesn't need the memory for two tables.
 fn Slots.rebuild(edit self, capacity: Size) {
   require capacity >= @size
 
-  before = replace(edit self, Slots.new(@seed, capacity))
-  var batch = List<Slot<K, P>>()
-  for each_slot in take before.slots {
-    batch.push(take each_slot else continue)
-    if batch.size == batch_size { @place_batch(edit batch) }
+  hint.no_inline()
+  old_size = @slots.size
+  @home_count = capacity.ceil_div(keys_per_four_homes) * 4
+  @room = @capacity() - @size
+
+  // The allocations allow for some overflow, or else the first extra slot would double them.
+  allocated = @home_count + min(@home_count / 4, 256)
+  @slots.reserve_exact(allocated - old_size)
+  @controls.reserve_exact(allocated + lane_count - @controls.size)
+  @slots.grow_to(@home_count, none)
+  @controls.grow_to(@home_count + lane_count, empty)
+
+  // It goes from the top down. A key whose new home hasn't been cleared yet has to wait until it
+  // is.
+  var waiting = List<(Slot<K, P>, u64)>()
+  for block in reverse 0..old_size.ceil_div(64) {
+    start = block * 64
+    end = min(start + 64, old_size)
+    var left = @keys_between(start, end)
+    @controls[start..end].fill(empty)
+    while left != 0 {
+      lane = left.bit_width() - 1
+      left ^= u64(1) << lane
+      slot = @slots[start + lane].take() else panic("a slot with a tag holds a key")
+      hash = slot.key.hash(@seed)
+      if @home(hash) >= start + lane { @place(slot, hash) } else { waiting.push((slot, hash)) }
+    }
   }
 
-  @place_batch(edit batch)
+  for (slot, hash) in take waiting { @place(slot, hash) }
+  while @slots.size > @home_count and @slots[@slots.size - 1] is none { @slots.pop() }
+  @controls.truncate(@slots.size + lane_count)
 }
 
-// Empties the batch into the table. Each stage has its own loop so that its cache misses overlap.
-fn Slots.place_batch(edit self, edit batch: List<Slot<K, P>>) {
-  require batch.size <= batch_size
-
-  var hashes = [u64(0); batch_size]
-  for index, slot in batch { hashes[index] = slot.key.hash(@seed) }
-  for hash in hashes[..batch.size] {
-    @groups.prefetch(@home(hash))
-    @prefetch_slots(@home(hash))
-  }
-
-  while batch.pop() is some(slot) { @place(slot, hashes[batch.size]) }
+inline fn Slots.place(edit self, take slot: Slot<K, P>, hash: u64) {
+  at = @vacancy(@home(hash))
+  @controls[at] = tag_of(hash)
+  @slots[at] = slot
 }

@@ -3,7 +3,13 @@ import ../hashing { Hashed }
 fn Slots.put(edit self, key: K.Lookup, payload: P) { @insert(key, @hash_of(key), payload) }
 fn Slots.position(self, key: K.Lookup) -> Int? { @find(key, @hash_of(key)) }
 
-// With only two hashes, keys overflow their groups, and searches wrap around the table's end.
+fn with_room(capacity: Size) -> Slots<Int, Int> {
+  var slots = Slots<Int, Int>.new(0)
+  slots.reserve(capacity)
+  slots
+}
+
+// With only two hashes, keys overflow their groups, and the table's end.
 data Colliding { number: Int }
 
 Colliding is Hashed {
@@ -27,8 +33,8 @@ test "colliding keys are found as in a Set" (toggles: List<(KeyNumber, KeyNumber
 
     expect slots.size == model.size
     expect model.all(number => slots.position(Colliding { number }) is not none)
-    expect slots.deleted_count == slots.groups.sum(controls => controls.matching(deleted).count())
-    expect slots.size + slots.deleted_count <= slots.capacity()
+    deleted_count = slots.controls.count(byte => byte == deleted)
+    expect slots.size + deleted_count + slots.room == slots.capacity()
   }
 }
 
@@ -45,8 +51,8 @@ test "a steady turnover of keys doesn't keep growing the table" {
 // The most groups that any search has to pass.
 fn Slots.longest_search(self) -> Int {
   var longest = 0, current = 0
-  for controls in @groups {
-    current = if controls.has_empty() { 0 } else { current + 1 }
+  for controls in @controls.chunks(lane_count) {
+    current = if controls.has(empty) { 0 } else { current + 1 }
     longest = max(longest, current)
   }
 
@@ -55,7 +61,7 @@ fn Slots.longest_search(self) -> Int {
 
 test "keys in a regular pattern are spread out" {
   stride = each(1, 1000, 1 << 16, 1 << 32, 1 << 48)
-  var slots = Slots<Int, Int>.new(0, 12_000)
+  var slots = with_room(12_000)
   for n in 0..12_000 { slots.put(n * stride, n) }
   expect slots.longest_search() < 40
 }
@@ -63,11 +69,11 @@ test "keys in a regular pattern are spread out" {
 test "keys in another table's order are spread out" {
   var large = Slots<Int, Int>.new(0), small = Slots<Int, Int>.new(0)
   for key in 0..20_000 { large.put(key, key) }
-  for each_slot in large.slots[..4000] {
-    if each_slot is some(slot) { small.put(slot.key, slot.payload) }
+  var walk = Walk {}
+  for _ in 0..4000 {
+    small.put(large.key(try large.next_position(edit walk)), 0)
+    if small.size % 100 == 0 { expect small.longest_search() < 40 }
   }
-
-  expect small.size > 1500 and small.longest_search() < 40
 }
 
 test "reserved room is enough, and is given back by shrink_to_fit" {
@@ -82,15 +88,14 @@ test "reserved room is enough, and is given back by shrink_to_fit" {
 }
 
 test "a walk visits each key once, whatever the table's size" {
-  count = each(0..60)
-  var slots = Slots<Int, Int>.new(0, count), walk = Walk {}, seen = List<Int>()
+  count = each(0..120)
+  var slots = with_room(count)
   for key in 0..count { slots.put(key, key) }
-  while slots.next_position(edit walk) is some(at) { seen.push(slots.payload(at)) }
-  expect seen.sorted() == List.filled_by(count, key => key)
+  expect slots.walked().sorted() == List.filled_by(count, key => key)
 }
 
 test "keys that are merged from a table of the same size are spread out" {
-  var merged = Slots<Int, Int>.new(0, 12_000), other = Slots<Int, Int>.new(0, 12_000)
+  var merged = with_room(12_000), other = with_room(12_000)
   for key in 0..9000 {
     merged.put(key, 0)
     other.put(9000 + key, 0)
@@ -99,4 +104,37 @@ test "keys that are merged from a table of the same size are spread out" {
   var walk = Walk {}
   for _ in 0..2000 { merged.put(other.key(try other.next_position(edit walk)), 0) }
   expect merged.longest_search() < 40
+}
+
+test "removing keys doesn't change the order of the others" {
+  var slots = with_room(300)
+  for key in 0..300 { slots.put(key, key) }
+  before = slots.walked()
+  for key in 0..300 by 3 { slots.remove(try slots.position(key)) }
+  expect slots.walked() == before.filter(key => key % 3 != 0)
+}
+
+fn Slots.walked(self) -> List<P> {
+  var walk = Walk {}, seen = List<P>()
+  while @next_position(edit walk) is some(at) { seen.push(@payload(at)) }
+  seen
+}
+
+// Its hash puts every key at the last home, whatever the table's size.
+data Last { number: Int }
+
+Last is Hashed {
+  fn hash(self, _seed: u64) -> u64 { 0x0e21_7c1e_66c8_8cc3 }
+}
+
+test "keys that overflow the last home are kept as the table grows and shrinks" {
+  var slots = Slots<Last, Int>.new(0)
+  for number in 0..400 { slots.put(Last { number }, number) }
+  expect slots.slots.size == slots.home_count + 399
+  for number in 20..400 { slots.remove(try slots.position(Last { number })) }
+  slots.shrink_to_fit()
+  expect slots.slots.size == slots.home_count + 19
+  for number in 0..20 {
+    expect slots.payload(try slots.position(Last { number })) == number
+  }
 }
