@@ -6,8 +6,10 @@
 
 pub module
 
+import hint
+
 import ./hashing { TableKey }
-import ./src/runs { RunId, Runs }
+import ./src/runs { Moves, Run, Runs }
 import ./src/slots { Slots, Walk }
 
 pub type Percent = runs.Percent
@@ -17,11 +19,11 @@ pub type Percent = runs.Percent
 pub data Space { cells: Size, wasted: Size, compactions: Size }
 
 // A lone value is an array so that it can be lent as a slice. A run has at least two values.
-type Values<V: Plain> = lone([V; 1]) | run(RunId)
+type Values<V: Plain> = lone([V; 1]) | run(Run)
 
 // Its methods take a key as a `K.Lookup`, which is a Str if K is Text, and otherwise is K itself.
 pub type MultiMap<K: TableKey, V: Plain> {
-  slots: Slots<K, Values<V>>,
+  slots: Slots<K, Values<V>>,  // Each slot that has a run is marked.
   runs: Runs<V>,
   pub readonly value_count: Size = 0,
 }
@@ -37,6 +39,7 @@ pub fn MultiMap.new(max_waste_percent: Percent = 25, seed: u64 = 0) -> MultiMap<
 // Changes the threshold, and compacts at once if the waste is past the new one.
 pub fn MultiMap.set_max_waste_percent(edit self, percent: Percent) {
   @runs.set_max_waste_percent(percent)
+  @compact_if_due()
 }
 
 pub fn MultiMap.space(self) -> Space {
@@ -69,21 +72,27 @@ pub Entries<K, V> is Iterator {
 }
 
 // Adds a value after the key's others, even if it's already among them.
-pub fn MultiMap.append(edit self, key: K.Lookup, value: V) { @extend(key, [value]) }
+pub inline fn MultiMap.append(edit self, key: K.Lookup, value: V) {
+  hash = @slots.hash_of(key)
+  if @slots.find(key, hash) is some(at) {
+    had_room = edit @slots.payload(at) is :run(run) and @runs.push_if_room(edit run, value)
+    if not had_room { @extend_at(at, [value]) }
+  } else {
+    @slots.insert(key, hash, :lone([value]))
+  }
+
+  @value_count += 1
+}
 
 // Appends several values, with one lookup and at most one relocation.
-pub inline fn MultiMap.extend(edit self, key: K.Lookup, values: [V]) {
+pub fn MultiMap.extend(edit self, key: K.Lookup, values: [V]) {
   if values.is_empty() { return }
   hash = @slots.hash_of(key)
   if @slots.find(key, hash) is some(at) {
-    match @slots.payload(at) {
-      :lone([first]) => @slots.payload(at) = :run(@runs.open(first, values))
-      :run(id) => @runs.extend(id, values)
-    }
-  } else if values.size == 1 {
-    @slots.insert(key, hash, :lone([values[0]]))
+    @extend_at(at, values)
   } else {
-    @slots.insert(key, hash, :run(@runs.open(values[0], values[1..])))
+    at = @slots.insert(key, hash, :lone([values[0]]))
+    if values.size > 1 { @extend_at(at, values[1..]) }
   }
 
   @value_count += values.size
@@ -114,9 +123,10 @@ pub fn MultiMap.remove_at(edit self, key: K.Lookup, index: Int) -> ignorable V? 
 pub fn MultiMap.remove_key(edit self, key: K.Lookup) -> ignorable Size {
   at = @find(key) else return 0
   count = @values_at(at).size
-  if @slots.payload(at) is :run(id) { @runs.close(id) }
+  if @slots.payload(at) is :run(run) { @runs.close(run) }
   @slots.remove(at)
   @value_count -= count
+  @compact_if_due()
   count
 }
 
@@ -125,9 +135,10 @@ pub fn MultiMap.retain(edit self, key: K.Lookup, keep: fn(V) -> Bool) {
   at = @find(key) else return
   match @slots.payload(at) {
     :lone([value]) => if not keep(value) { @remove_value(at, 0) }
-    :run(id) => {
-      @value_count -= @runs.retain(id, keep)
-      @settle(at, id)
+    :run(before) => {
+      var run = copy before
+      @value_count -= @runs.retain(edit run, keep)
+      @settle(at, run)
     }
   }
 }
@@ -146,34 +157,72 @@ pub fn MultiMap.reserve(edit self, more_keys: Size) { @slots.reserve(more_keys) 
 // to the threshold.
 pub fn MultiMap.shrink_to_fit(edit self) {
   @slots.shrink_to_fit()
-  new_ids = @runs.shrink_to_fit()
-  @slots.edit_payloads((edit values) => if values is :run(id) { values = :run(new_ids[Int(id)]) })
+  before = @runs.shrink_to_fit()
+  @edit_runs((edit runs, edit run) => runs.renew(edit run, before))
+}
+
+fn MultiMap.extend_at(edit self, at: Int, values: [V]) {
+  match edit @slots.payload(at) {
+    :run(run) => @runs.extend(edit run, values)
+    :lone([first]) => {
+      opened = @runs.open(first, values)
+      @slots.payload(at) = :run(opened)
+      @slots.mark(at)
+    }
+  }
+
+  @compact_if_due()
 }
 
 fn MultiMap.remove_value(edit self, at: Int, index: Int) {
   match @slots.payload(at) {
     :lone(_) => @slots.remove(at)
-    :run(id) => {
-      @runs.remove_at(id, index)
-      @settle(at, id)
+    :run(before) => {
+      var run = copy before
+      @runs.remove_at(edit run, index)
+      @settle(at, run)
     }
   }
 
   @value_count -= 1
 }
 
-// Frees what a run no longer needs after it has lost values. A last value goes back to the slot.
-fn MultiMap.settle(edit self, at: Int, id: RunId) {
-  match @runs.values(id) {
-    [] => @slots.remove(at)
-    [last] => @slots.payload(at) = :lone([last])
+// Stores a run that has lost values, and frees what it no longer needs. A last value goes back to
+// the slot.
+fn MultiMap.settle(edit self, at: Int, run: Run) {
+  match @runs.values(run) {
+    [] => {
+      @slots.remove(at)
+      @runs.close(run)
+    }
+    [last] => {
+      @slots.payload(at) = :lone([last])
+      @runs.close(run)
+    }
     else => {
-      @runs.trim(id)
-      return
+      var trimmed = run
+      @runs.trim(edit trimmed)
+      @slots.payload(at) = :run(trimmed)
     }
   }
 
-  @runs.close(id)
+  @compact_if_due()
+}
+
+inline fn MultiMap.compact_if_due(edit self) {
+  if @runs.compact_if_due() is some(moves) { @follow(moves) }
+}
+
+fn MultiMap.follow(edit self, moves: Moves) {
+  hint.no_inline()
+  @edit_runs((edit runs, edit run) => runs.follow(edit run, moves))
+}
+
+inline fn MultiMap.edit_runs(edit self, change: fn(edit Runs<V>, edit Run)) {
+  @slots.edit_marked((edit values) => {
+    if edit values is :run(run) { change(edit @runs, edit run) }
+    values is :run(_)
+  })
 }
 
 inline fn MultiMap.find(self, key: K.Lookup) -> Int? { @slots.find(key, @slots.hash_of(key)) }
@@ -181,6 +230,6 @@ inline fn MultiMap.find(self, key: K.Lookup) -> Int? { @slots.find(key, @slots.h
 inline fn MultiMap.values_at(self, at: Int) -> [V] {
   match @slots.payload(at) {
     :lone(value) => value[..]
-    :run(id) => @runs.values(id)
+    :run(run) => @runs.values(run)
   }
 }

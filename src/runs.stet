@@ -1,32 +1,32 @@
 // Many lists in one shared array, each in a run of neighboring cells.
 //
-// A run's cells are its values and then some spare room. Cells that belong to no run are wasted.
-// The runs' records are linked in the order of their cells, so a run can see the gap that follows
-// it. Callers hold a run's id, which stays the same when the run moves.
+// A run's cells are its values and then some spare room. Cells that belong to no run are wasted. A
+// bit for each cell says whether a run owns it, so a run can see the gap that follows it.
+//
+// Callers keep each list's Run, which for most lists says where it is, with no record to look up.
+// So after a compaction they have to pass each of their Runs to `follow`.
+
+import hint
+
+import ./bits { RangeSet, Ranks }
 
 pub type Percent = Int where 0 <= it <= 100
 
-// It has 32 bits so that it fits in a slot in place of a lone u32.
-pub type RunId = distinct u32
+// It's small enough to share a slot's eight bytes with a lone u32. A run whose numbers don't fit
+// has a record.
+pub type Run = short(start: u32, size: u8, capacity: u8) | recorded(id: u32)
 
-// The links form a ring through this run, which has no cells and stays at the array's start.
-const anchor = RunId(0)
+type Extent { start: Size, size: Size, capacity: Size }
 
-type Run {
-  start: Size = 0,
-  size: Size = 0,
-  capacity: Size = 0,
-  previous: RunId = anchor,
-  next: RunId = anchor,
-}
-
-fn Run.end(self) -> Int { @start + @capacity }
+fn Extent.end(self) -> Size { @start + @capacity }
 
 pub type Runs<V: Plain> {
   cells: List<V> = [],
-  records: List<Run> = [Run {}],
-  reserved: Size = 0,        // The sum of the runs' capacities.
-  closed: List<RunId> = [],  // The ids that are free to be used again.
+  owned: RangeSet = RangeSet.new(),
+  reserved: Size = 0,  // The sum of the runs' capacities.
+  last_end: Size = 0,  // Where the last run ends.
+  records: List<Extent> = [],
+  free_ids: List<u32> = [],
   max_waste_percent: Percent,
   pub readonly compactions: Size = 0,
   peak: Size = 0,  // The most cells that a compaction has met since memory was last freed.
@@ -42,62 +42,80 @@ fn capacity_for(size: Size) -> Int {
 
 pub fn Runs.new(max_waste_percent: Percent) -> Runs<V> { Runs { max_waste_percent } }
 
-pub fn Runs.set_max_waste_percent(edit self, percent: Percent) {
-  @max_waste_percent = percent
-  @compact_if_due()
-}
+pub fn Runs.set_max_waste_percent(edit self, percent: Percent) { @max_waste_percent = percent }
 
 pub fn Runs.cell_count(self) -> Size { @cells.size }
 pub fn Runs.wasted(self) -> Size { @cells.size - @reserved }
 
-pub fn Runs.values(self, id: RunId) -> [V] {
-  run = @run(id)
-  @cells[run.start..run.start + run.size]
+pub inline fn Runs.values(self, run: Run) -> [V] {
+  from self
+
+  extent = @extent(run)
+  @cells[extent.start..extent.start + extent.size]
 }
 
 // Starts a run after all the others.
-pub fn Runs.open(edit self, first: V, rest: [V]) -> RunId {
-  id = @closed.pop() else { @add_record() }
-  start = @free_from()
-  @run(id) = Run { start, size: 1 + rest.size }
-  @link_last(id)
-  @grow_last(id, capacity_for(1 + rest.size), first)
-  @cells[start] = first
-  @cells[start + 1..start + 1 + rest.size].copy_from(rest)
-  id
+pub fn Runs.open(edit self, first: V, rest: [V]) -> Run {
+  size = 1 + rest.size
+  extent = Extent { start: @last_end, size, capacity: capacity_for(size) }
+  @own(extent.start, extent.end(), first)
+  @cells[extent.start] = first
+  @cells[extent.start + 1..extent.start + size].copy_from(rest)
+  @run_for(extent)
 }
 
-pub inline fn Runs.extend(edit self, id: RunId, values: [V]) {
-  size = @run(id).size + values.size
-  if size > @run(id).capacity { @make_room(id, size) }
-  edit run = @run(id)
-  @cells[run.start + run.size..run.start + size].copy_from(values)
-  run.size = size
+// Adds a value if the run has spare room, and otherwise returns false.
+pub inline fn Runs.push_if_room(edit self, edit run: Run, value: V) -> Bool {
+  match edit run {
+    :short(start, size, capacity) => {
+      if size >= capacity { return false }
+      @cells[Int(start) + size] = value
+      size += 1
+    }
+    :recorded(id) => {
+      edit extent = @records[id]
+      if extent.size >= extent.capacity { return false }
+      @cells[extent.start + extent.size] = value
+      extent.size += 1
+    }
+  }
+
+  true
+}
+
+pub fn Runs.extend(edit self, edit run: Run, values: [V]) {
+  var extent = @extent(run)
+  size = extent.size + values.size
+  if size > extent.capacity { @make_room(edit extent, size) }
+  @cells[extent.start + extent.size..extent.start + size].copy_from(values)
+  extent.size = size
+  @update(edit run, extent)
 }
 
 // Removes a value by moving the shorter side of the run over it, so either end takes constant time.
 // Follow it with `trim` or `close`.
-pub fn Runs.remove_at(edit self, id: RunId, index: Int) {
-  require 0 <= index < @values(id).size
+pub fn Runs.remove_at(edit self, edit run: Run, index: Int) {
+  require 0 <= index < @values(run).size
 
-  edit run = @run(id)
-  after = run.size - 1 - index
+  var extent = @extent(run)
+  after = extent.size - 1 - index
   if index < after {
-    @cells.copy_items(run.start, run.start + 1, index)
-    run.start += 1
-    run.capacity -= 1
-    @reserved -= 1
+    @cells.copy_items(extent.start, extent.start + 1, index)
+    @abandon(extent.start, extent.start + 1)
+    extent.start += 1
+    extent.capacity -= 1
   } else {
-    @cells.copy_items(run.start + index + 1, run.start + index, after)
+    @cells.copy_items(extent.start + index + 1, extent.start + index, after)
   }
 
-  run.size -= 1
+  extent.size -= 1
+  @update(edit run, extent)
 }
 
 // Returns how many values it removed. Follow it with `trim` or `close`.
-pub fn Runs.retain(edit self, id: RunId, keep: fn(V) -> Bool) -> Size {
-  run = @run(id)
-  edit values = @cells[run.start..run.start + run.size]
+pub fn Runs.retain(edit self, edit run: Run, keep: fn(V) -> Bool) -> Size {
+  extent = @extent(run)
+  edit values = @cells[extent.start..extent.start + extent.size]
   var kept = 0
   for index in 0..values.size {
     value = values[index]
@@ -105,147 +123,162 @@ pub fn Runs.retain(edit self, id: RunId, keep: fn(V) -> Bool) -> Size {
     kept += Int(keep(value))
   }
 
-  @run(id).size = kept
-  run.size - kept
+  @update(edit run, Extent { ..extent, size: kept })
+  extent.size - kept
 }
 
 // Gives up some of a run's spare room, if it's less than half full. An empty run is closed instead.
-pub fn Runs.trim(edit self, id: RunId) {
-  require not @values(id).is_empty()
+pub fn Runs.trim(edit self, edit run: Run) {
+  require not @values(run).is_empty()
 
-  run = @run(id)
-  if run.capacity > 2 * run.size { @set_capacity(id, capacity_for(run.size)) }
-  @compact_if_due()
+  extent = @extent(run)
+  if extent.capacity <= 2 * extent.size { return }
+  trimmed = Extent { ..extent, capacity: capacity_for(extent.size) }
+  @abandon(trimmed.end(), extent.end())
+  @update(edit run, trimmed)
 }
 
-// Abandons a run's cells, and frees its id.
-pub fn Runs.close(edit self, id: RunId) {
-  @set_capacity(id, 0)
-  @unlink(id)
-  @closed.push(id)
-  @compact_if_due()
+// Abandons a run's cells, and frees its record.
+pub fn Runs.close(edit self, run: Run) {
+  extent = @extent(run)
+  @abandon(extent.start, extent.end())
+  if run is :recorded(id) { @free_ids.push(id) }
 }
 
-// Frees the records of closed runs, and the array's unused allocation. No run changes its cells,
-// but they all get new ids, which the result lists by old id.
-pub fn Runs.shrink_to_fit(edit self) -> List<RunId> {
-  before = replace(edit @records, [Run {}])
-  @records.reserve_exact(before.size - @closed.size - 1)
-  var new_ids = List.filled(before.size, anchor), old_id = before[Int(anchor)].next
-  while old_id != anchor {
-    id = @add_record()
-    @run(id) = before[Int(old_id)]
-    @link_last(id)
-    new_ids[Int(old_id)] = id
-    old_id = before[Int(old_id)].next
+// Where the cells went in a compaction.
+pub type Moves { ranks: Ranks }
+
+// Returns none if it didn't compact.
+pub inline fn Runs.compact_if_due(edit self) -> Moves? {
+  // At or under the threshold, nothing changes.
+  tested claim if 100 * old @reserved >= (100 - old @max_waste_percent) * old @cells.size {
+    result is none and identical(self, old self)
+  } else {
+    result is not none and @compactions == old @compactions + 1
   }
 
-  @closed = []
+  if @wasted() * 100 > @cells.size * @max_waste_percent { @compact() } else { none }
+}
+
+pub inline fn Runs.follow(edit self, edit run: Run, moves: Moves) {
+  match edit run {
+    :short(start, _, _) => start = u32(moves.ranks.count_before(start))
+    :recorded(id) => @records[id].start = moves.ranks.count_before(@records[id].start)
+  }
+}
+
+// The records from before a call of `shrink_to_fit`.
+pub type OldRecords { records: List<Extent> }
+
+// Frees the records and the array's unused allocation. No run changes its cells, but each has to be
+// passed to `renew`, which gives it a new record if it needs one.
+pub fn Runs.shrink_to_fit(edit self) -> OldRecords {
+  before = OldRecords { records: @records.take() }
+  @records.reserve_exact(before.records.size - @free_ids.size)
+  @free_ids = []
   @free_spare_cells()
-  new_ids
+  before
+}
+
+pub fn Runs.renew(edit self, edit run: Run, before: OldRecords) {
+  if run is :recorded(id) { run = @run_for(before.records[id]) }
 }
 
 pub fn Runs.clear(edit self) {
   self = Runs { max_waste_percent: @max_waste_percent, compactions: @compactions }
 }
 
-// Grows a run in place if `size` values fit before the next run, and otherwise relocates it.
-fn Runs.make_room(edit self, id: RunId, size: Size) {
-  run = @run(id)
-  if run.next != anchor {
-    room = @run(run.next).start - run.start
-    if size <= room {
-      @set_capacity(id, min(room, capacity_for(size)))
-      return
-    }
-
-    @relocate(id)
+// Grows a run in place if `size` values fit before the next run, and otherwise moves it to just
+// after the last one. The last run always has room, since the array grows with it.
+fn Runs.make_room(edit self, edit extent: Extent, size: Size) {
+  before = extent
+  filler = @cells[before.start]
+  wanted_end = before.start + capacity_for(size)
+  is_last = before.end() == @last_end
+  end = if is_last { wanted_end } else { @owned.first_present(before.end(), wanted_end) }
+  if before.start + size <= end {
+    @own(before.end(), end, filler)
+    extent.capacity = end - before.start
+    return
   }
 
-  @grow_last(id, capacity_for(size), @cells[run.start])
-  @compact_if_due()
-}
-
-fn Runs.compact_if_due(edit self) {
-  // At or under the threshold, nothing changes.
-  claim if 100 * old @reserved >= (100 - old @max_waste_percent) * old @cells.size {
-    identical(self, old self)
-  } else {
-    @compactions == old @compactions + 1
-  }
-
-  if @wasted() * 100 > @cells.size * @max_waste_percent { @compact() }
+  extent = Extent { start: @last_end, size: before.size, capacity: capacity_for(size) }
+  @own(extent.start, extent.end(), filler)
+  @cells.copy_items(before.start, extent.start, before.size)
+  @abandon(before.start, before.end())
 }
 
 // Slides the runs together. They keep their spare room, or else each one's next value would
 // relocate it, and soon bring on another compaction.
-fn Runs.compact(edit self) {
-  var id = @run(anchor).next, end = 0
-  while id != anchor {
-    edit run = @run(id)
-    if run.start != end { @cells.copy_items(run.start, end, run.size) }
-    run.start = end
-    end += run.capacity
-    id = run.next
+fn Runs.compact(edit self) -> Moves {
+  hint.no_inline()
+  var from = @owned.first_present(0, @last_end), end = 0
+  while from < @last_end {
+    gap = @owned.first_absent(from, @last_end)
+    if from != end { @cells.copy_items(from, end, gap - from) }
+    end += gap - from
+    from = @owned.first_present(gap, @last_end)
   }
 
+  moves = Moves { ranks: @owned.ranks() }
   @peak = max(@peak, @cells.size)
   @cells.truncate(end)
+  @owned.reset(end)
+  @last_end = end
   @compactions += 1
 
   // Freeing memory copies the array, so it waits until half can be freed.
   if end <= @peak / 2 { @free_spare_cells() }
+  moves
 }
 
 fn Runs.free_spare_cells(edit self) {
   @cells.shrink_to_fit()
+  @owned.shrink_to_fit()
   @peak = 0
 }
 
-// Moves a run to just after the last one, and abandons its old cells.
-fn Runs.relocate(edit self, id: RunId) {
-  run = @run(id)
-  start = @free_from()
-  @cells.grow_to(start + run.capacity, @cells[run.start])
-  @cells.copy_items(run.start, start, run.size)
-  @run(id).start = start
-  @unlink(id)
-  @link_last(id)
+// Gives free cells to a run, and adds any that are past the array's end. `filler` is never read.
+inline fn Runs.own(edit self, start: Size, end: Size, filler: V) {
+  @cells.grow_to(end, filler)
+  @owned.grow_to(end)
+  @owned.add(start, end)
+  @reserved += end - start
+  @last_end = max(@last_end, end)
 }
 
-// The last run always has room, since the array grows with it. `filler` is never read.
-fn Runs.grow_last(edit self, id: RunId, capacity: Size, filler: V) {
-  require @run(id).next == anchor
-
-  @set_capacity(id, capacity)
-  @cells.grow_to(@run(id).end(), filler)
+inline fn Runs.abandon(edit self, start: Size, end: Size) {
+  @owned.remove(start, end)
+  @reserved -= end - start
+  if end == @last_end { @last_end = @owned.end(limit: start) }
 }
 
-fn Runs.set_capacity(edit self, id: RunId, capacity: Size) {
-  @reserved += capacity - @run(id).capacity
-  @run(id).capacity = capacity
+inline fn Runs.extent(self, run: Run) -> Extent {
+  match run {
+    :short(start, size, capacity) => Extent { start, size, capacity }
+    :recorded(id) => @records[id]
+  }
 }
 
-fn Runs.run(self, id: RunId) -> edit Run { @records[Int(id)] }
-
-fn Runs.add_record(edit self) -> RunId {
-  id = u32.of(@records.size) else panic("a multimap holds fewer than 2^32 lists")
-  @records.push(Run {})
-  RunId(id)
+// A run that has a record keeps it.
+inline fn Runs.update(edit self, edit run: Run, extent: Extent) {
+  if run is :recorded(id) { @records[id] = extent } else { run = @run_for(extent) }
 }
 
-// Where the last run ends.
-fn Runs.free_from(self) -> Int { @run(@run(anchor).previous).end() }
+inline fn Runs.run_for(edit self, extent: Extent) -> Run {
+  if u32.of(extent.start) is some(start) and u8.of(extent.capacity) is some(capacity) {
+    return :short(start, u8(extent.size), capacity)
+  }
 
-fn Runs.link_last(edit self, id: RunId) {
-  last = @run(anchor).previous
-  @join(last, id)
-  @join(id, anchor)
+  :recorded(@add_record(extent))
 }
 
-fn Runs.unlink(edit self, id: RunId) { @join(@run(id).previous, @run(id).next) }
+fn Runs.add_record(edit self, extent: Extent) -> u32 {
+  if @free_ids.pop() is some(id) {
+    @records[id] = extent
+    return id
+  }
 
-fn Runs.join(edit self, earlier: RunId, later: RunId) {
-  @run(earlier).next = later
-  @run(later).previous = earlier
+  @records.push(extent)
+  u32.of(@records.size - 1) else panic("a multimap holds fewer than 2^32 lists")
 }

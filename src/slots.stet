@@ -8,6 +8,7 @@ import hint
 import splitmix
 
 import ../hashing { TableKey }
+import ./bits { SparseSet }
 import ./group { Group, deleted, empty, lane_count, tag_of }
 
 // Keys and deleted slots number at most three for every four homes, so searches are short.
@@ -28,6 +29,7 @@ pub type Slots<K: TableKey, P: Plain> {
   home_count: Size = 0,
   pub readonly size: Size = 0,
   room: Size = 0,  // How many more of the empty slots may be filled.
+  marked: SparseSet = SparseSet.new(),
   seed: u64,
 }
 
@@ -59,14 +61,15 @@ pub inline fn Slots.find(self, key: K.Lookup, hash: u64) -> Int? {
 pub inline fn Slots.key(self, at: Int) -> read K { @slot(at).key }
 pub inline fn Slots.payload(self, at: Int) -> edit P { @slot(at).payload }
 
-// Adds a key that `find` didn't find.
-pub inline fn Slots.insert(edit self, key: K.Lookup, hash: u64, payload: P) {
+// Adds a key that `find` didn't find, and returns its position.
+pub inline fn Slots.insert(edit self, key: K.Lookup, hash: u64, payload: P) -> ignorable Int {
   @reserve(1)
   at = @vacancy(@home(hash))
   @room -= Int(@controls[at] == empty)
   @controls[at] = tag_of(hash)
   @slots[at] = Slot { key: K.from_lookup(key), payload }
   @size += 1
+  at
 }
 
 // No other key moves, so the order of a walk stays the same.
@@ -102,10 +105,13 @@ pub fn Slots.shrink_to_fit(edit self) {
   @controls.shrink_to_fit()
 }
 
-pub fn Slots.edit_payloads(edit self, change: fn(edit P)) {
-  for edit each_slot in @slots {
-    if edit each_slot is some(slot) { change(edit slot.payload) }
-  }
+// Has `edit_marked` visit this key's payload.
+pub inline fn Slots.mark(edit self, at: Int) { @marked.add(at) }
+
+// Visits each marked payload once, and unmarks it if `change` returns false. A mark can outlast its
+// key, so it may visit some others too.
+pub inline fn Slots.edit_marked(edit self, change: fn(edit P) -> Bool) {
+  @marked.retain(at => edit @slots[at] is some(slot) and change(edit slot.payload))
 }
 
 pub fn Slots.clear(edit self) { self = Slots.new(@seed) }
@@ -198,7 +204,8 @@ fn Slots.rebuild(edit self, capacity: Size) {
 
   // It goes from the top down. A key whose new home hasn't been cleared yet has to wait until it
   // is.
-  var waiting = List<(Slot<K, P>, u64)>()
+  var waiting = List<Moving<K, P>>()
+  marked = replace(edit @marked, SparseSet.new())
   for block in reverse 0..old_size.ceil_div(64) {
     start = block * 64
     end = min(start + 64, old_size)
@@ -208,18 +215,21 @@ fn Slots.rebuild(edit self, capacity: Size) {
       lane = left.bit_width() - 1
       left ^= u64(1) << lane
       slot = @slots[start + lane].take() else panic("a slot with a tag holds a key")
-      hash = slot.key.hash(@seed)
-      if @home(hash) >= start + lane { @place(slot, hash) } else { waiting.push((slot, hash)) }
+      moving = Moving { hash: slot.key.hash(@seed), is_marked: marked.has(start + lane), slot }
+      if @home(moving.hash) >= start + lane { @place(moving) } else { waiting.push(moving) }
     }
   }
 
-  for (slot, hash) in take waiting { @place(slot, hash) }
+  for moving in take waiting { @place(moving) }
   while @slots.size > @home_count and @slots[@slots.size - 1] is none { @slots.pop() }
   @controls.truncate(@slots.size + lane_count)
 }
 
-inline fn Slots.place(edit self, take slot: Slot<K, P>, hash: u64) {
-  at = @vacancy(@home(hash))
-  @controls[at] = tag_of(hash)
-  @slots[at] = slot
+type Moving<K, P> { slot: Slot<K, P>, hash: u64, is_marked: Bool }
+
+inline fn Slots.place(edit self, take moving: Moving<K, P>) {
+  at = @vacancy(@home(moving.hash))
+  @controls[at] = tag_of(moving.hash)
+  if moving.is_marked { @mark(at) }
+  @slots[at] = take moving.slot
 }

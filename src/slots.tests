@@ -138,3 +138,21 @@ test "keys that overflow the last home are kept as the table grows and shrinks" 
     expect slots.payload(try slots.position(Last { number })) == number
   }
 }
+
+test "a mark stays with its key as the table is rebuilt" {
+  var slots = Slots<Int, Int>.new(0)
+  for key in 0..1000 {
+    at = slots.insert(key, slots.hash_of(key), key)
+    if key % 7 == 0 { slots.mark(at) }
+  }
+
+  for key in 500..1000 { slots.remove(try slots.position(key)) }
+  slots.shrink_to_fit()
+  var seen = List<Int>()
+  slots.edit_marked((edit payload) => {
+    seen.push(payload)
+    true
+  })
+
+  expect seen.sorted() == List.filled_by(72, n => 7 * n)
+}
