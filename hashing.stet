@@ -11,6 +11,8 @@ pub module
 import splitmix
 import type_parts { Array }
 
+import ./src/digests { Digested }
+
 // Values that are equal must have equal hashes. To hash several parts, pass each part's hash as the
 // seed of the next.
 pub trait Hashed reads { hash(self, seed: u64) -> u64 uses nothing }
@@ -18,12 +20,13 @@ pub trait Hashed reads { hash(self, seed: u64) -> u64 uses nothing }
 // Lets a key be looked up by a borrow of it, so that a Str finds a Text without being copied. Every
 // Hashed type that can be stored and compared meets this trait, with no line of its own. In a line
 // of your own, `hash_lookup` has to give the same hash as Hashed does for the stored key.
-pub trait TableKey: Hashed + Owned + Copy + Equal {
+pub trait TableKey: Hashed + Owned + Copy + Equal + Digested {
   type Lookup
   lookup(self) -> Self.Lookup uses nothing  // For callers that are generic in the key.
   hash_lookup(key: Self.Lookup, seed: u64) -> u64 uses nothing
   matches(self, key: Self.Lookup) -> Bool uses nothing
   from_lookup(key: Self.Lookup) -> Self uses nothing
+  internal text_to_digest(_key: Self.Lookup) -> Str uses nothing { "" }
 }
 
 Text is TableKey {
@@ -32,6 +35,7 @@ Text is TableKey {
   fn hash_lookup(key: Str, seed: u64) -> u64 { hash_bytes(key, seed) }
   fn matches(self, key: Str) -> Bool { self == key }
   fn from_lookup(key: Str) -> Text { key }
+  fn text_to_digest(key: Str) -> Str { key }
 }
 
 every other Hashed is TableKey {

@@ -73,12 +73,12 @@ pub Entries<K, V> is Iterator {
 
 // Adds a value after the key's others, even if it's already among them.
 pub inline fn MultiMap.append(edit self, key: K.Lookup, value: V) {
-  hash = @slots.hash_of(key)
-  if @slots.find(key, hash) is some(at) {
+  probe = @slots.probe(key)
+  if @slots.find(key, probe) is some(at) {
     had_room = edit @slots.payload(at) is :run(run) and @runs.push_if_room(edit run, value)
     if not had_room { @extend_at(at, [value]) }
   } else {
-    @slots.insert(key, hash, :lone([value]))
+    @slots.insert(key, probe, :lone([value]))
   }
 
   @value_count += 1
@@ -87,11 +87,11 @@ pub inline fn MultiMap.append(edit self, key: K.Lookup, value: V) {
 // Appends several values, with one lookup and at most one relocation.
 pub fn MultiMap.extend(edit self, key: K.Lookup, values: [V]) {
   if values.is_empty() { return }
-  hash = @slots.hash_of(key)
-  if @slots.find(key, hash) is some(at) {
+  probe = @slots.probe(key)
+  if @slots.find(key, probe) is some(at) {
     @extend_at(at, values)
   } else {
-    at = @slots.insert(key, hash, :lone([values[0]]))
+    at = @slots.insert(key, probe, :lone([values[0]]))
     if values.size > 1 { @extend_at(at, values[1..]) }
   }
 
@@ -225,7 +225,7 @@ inline fn MultiMap.edit_runs(edit self, change: fn(edit Runs<V>, edit Run)) {
   })
 }
 
-inline fn MultiMap.find(self, key: K.Lookup) -> Int? { @slots.find(key, @slots.hash_of(key)) }
+inline fn MultiMap.find(self, key: K.Lookup) -> Int? { @slots.find(key, @slots.probe(key)) }
 
 inline fn MultiMap.values_at(self, at: Int) -> [V] {
   match @slots.payload(at) {

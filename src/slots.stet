@@ -18,7 +18,10 @@ const min_capacity = 6
 const walk_block = 32     // How many neighboring slots a walk visits at a time.
 const walk_lookahead = 4  // How many blocks ahead a walk prefetches.
 
-pub data Slot<K, P> { key: K, payload: P }
+type Slot<K: TableKey, P> { digest: K.Digest, payload: P, key: K }
+
+// What a search needs to know about a key, which an insertion can then use again.
+pub type Probe<K: TableKey> { digest: K.Digest, hash: u64 }
 
 pub type Slots<K: TableKey, P: Plain> {
   // Searches don't wrap around. Keys that overflow the last home go in extra slots after it.
@@ -38,17 +41,20 @@ pub fn Slots.new(seed: u64) -> Slots<K, P> { Slots { seed } }
 // How many keys the table can hold without growing.
 pub fn Slots.capacity(self) -> Size { @home_count / 4 * keys_per_four_homes }
 
-pub inline fn Slots.hash_of(self, key: K.Lookup) -> u64 { K.hash_lookup(key, @seed) }
+pub inline fn Slots.probe(self, key: K.Lookup) -> Probe<K> {
+  digest = K.digest_of_text(K.text_to_digest(key), @seed)
+  Probe { digest, hash: K.hash_of_digest(digest, @seed) else K.hash_lookup(key, @seed) }
+}
 
 // Returns the position of the key's slot, which is good until the table is next rebuilt.
-pub inline fn Slots.find(self, key: K.Lookup, hash: u64) -> Int? {
-  var start = @home(hash)
+pub inline fn Slots.find(self, key: K.Lookup, probe: Probe<K>) -> Int? {
+  var start = @home(probe.hash)
   @slots.prefetch(start)
   @slots.prefetch(start + 2)
   while start <= @controls.size - lane_count {
     controls = Group.at(@controls, start)
-    for lane in controls.matching(tag_of(hash)) {
-      if @slots[start + lane] is some(slot) and slot.key.matches(key) { return start + lane }
+    for lane in controls.matching(tag_of(probe.hash)) {
+      if @slots[start + lane] is some(slot) and slot.holds(key, probe) { return start + lane }
     }
 
     if controls.has_empty() { break }
@@ -62,12 +68,12 @@ pub inline fn Slots.key(self, at: Int) -> read K { @slot(at).key }
 pub inline fn Slots.payload(self, at: Int) -> edit P { @slot(at).payload }
 
 // Adds a key that `find` didn't find, and returns its position.
-pub inline fn Slots.insert(edit self, key: K.Lookup, hash: u64, payload: P) -> ignorable Int {
+pub inline fn Slots.insert(edit self, key: K.Lookup, probe: Probe<K>, payload: P) -> ignorable Int {
   @reserve(1)
-  at = @vacancy(@home(hash))
+  at = @vacancy(@home(probe.hash))
   @room -= Int(@controls[at] == empty)
-  @controls[at] = tag_of(hash)
-  @slots[at] = Slot { key: K.from_lookup(key), payload }
+  @controls[at] = tag_of(probe.hash)
+  @slots[at] = Slot { digest: probe.digest, payload, key: K.from_lookup(key) }
   @size += 1
   at
 }
@@ -155,6 +161,12 @@ inline fn Slots.keys_between(self, start: Int, end: Int) -> u64 {
   bits
 }
 
+inline fn Slot.holds(self, key: K.Lookup, probe: Probe<K>) -> Bool {
+  @digest == probe.digest and (K.is_whole_digest(probe.digest) or @key.matches(key))
+}
+
+inline fn Slot.hash(self, seed: u64) -> u64 { K.hash_of_digest(@digest, seed) else @key.hash(seed) }
+
 inline fn Slots.slot(self, at: Int) -> edit Slot<K, P> {
   edit slot = @slots[at] else panic("a position that was found holds a key")
   slot
@@ -199,7 +211,7 @@ fn Slots.rebuild(edit self, capacity: Size) {
   allocated = @home_count + min(@home_count / 4, 256)
   @slots.reserve_exact(allocated - old_size)
   @controls.reserve_exact(allocated + lane_count - @controls.size)
-  @slots.grow_to(@home_count, none)
+  for _ in old_size..@home_count { @slots.push(none) }  // `grow_to` would make a second list.
   @controls.grow_to(@home_count + lane_count, empty)
 
   // It goes from the top down. A key whose new home hasn't been cleared yet has to wait until it
@@ -215,7 +227,7 @@ fn Slots.rebuild(edit self, capacity: Size) {
       lane = left.bit_width() - 1
       left ^= u64(1) << lane
       slot = @slots[start + lane].take() else panic("a slot with a tag holds a key")
-      moving = Moving { hash: slot.key.hash(@seed), is_marked: marked.has(start + lane), slot }
+      moving = Moving { hash: slot.hash(@seed), is_marked: marked.has(start + lane), slot }
       if @home(moving.hash) >= start + lane { @place(moving) } else { waiting.push(moving) }
     }
   }
@@ -225,7 +237,7 @@ fn Slots.rebuild(edit self, capacity: Size) {
   @controls.truncate(@slots.size + lane_count)
 }
 
-type Moving<K, P> { slot: Slot<K, P>, hash: u64, is_marked: Bool }
+type Moving<K: TableKey, P> { slot: Slot<K, P>, hash: u64, is_marked: Bool }
 
 inline fn Slots.place(edit self, take moving: Moving<K, P>) {
   at = @vacancy(@home(moving.hash))

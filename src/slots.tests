@@ -1,7 +1,7 @@
 import ../hashing { Hashed }
 
-fn Slots.put(edit self, key: K.Lookup, payload: P) { @insert(key, @hash_of(key), payload) }
-fn Slots.position(self, key: K.Lookup) -> Int? { @find(key, @hash_of(key)) }
+fn Slots.put(edit self, key: K.Lookup, payload: P) { @insert(key, @probe(key), payload) }
+fn Slots.position(self, key: K.Lookup) -> Int? { @find(key, @probe(key)) }
 
 fn with_room(capacity: Size) -> Slots<Int, Int> {
   var slots = Slots<Int, Int>.new(0)
@@ -142,7 +142,7 @@ test "keys that overflow the last home are kept as the table grows and shrinks" 
 test "a mark stays with its key as the table is rebuilt" {
   var slots = Slots<Int, Int>.new(0)
   for key in 0..1000 {
-    at = slots.insert(key, slots.hash_of(key), key)
+    at = slots.insert(key, slots.probe(key), key)
     if key % 7 == 0 { slots.mark(at) }
   }
 
@@ -155,4 +155,23 @@ test "a mark stays with its key as the table is rebuilt" {
   })
 
   expect seen.sorted() == List.filled_by(72, n => 7 * n)
+}
+
+test "long texts whose digests collide are told apart" {
+  var slots = Slots<Text, Int>.new(0)
+  (one, other) = ("a".repeat(40), "b".repeat(40))
+  probe = slots.probe(one)
+  slots.insert(one, probe, 1)
+  expect slots.find(other, probe) is none
+  slots.insert(other, probe, 2)
+  expect slots.payload(try slots.find(one, probe)) == 1
+  expect slots.payload(try slots.find(other, probe)) == 2
+}
+
+test "texts in a regular pattern are spread out" {
+  var slots = Slots<Text, Int>.new(0)
+  slots.reserve(12_000)
+  (before, after) = ("x".repeat(each(0, 3, 8, 16, 26, 40)), "y".repeat(each(0, 9)))
+  for n in 0..12_000 { slots.put("{before}{n}{after}", n) }
+  expect slots.longest_search() < 40
 }

@@ -1,0 +1,76 @@
+// Compares the package with a Map of Lists, for each way that a slot can hold a key.
+import multimap { MultiMap }
+import random
+import multimap/hashing { Hashed, TableKey }
+
+// There are enough keys for the table to grow many times. A few of them get most of the values, so
+// that their lists need records.
+fn expect_same_as_map<K: TableKey + Key>(keys: [K], seed: u64) {
+  var map = MultiMap<K, Int>.new(seed: seed), plain = Map<K, List<Int>>(), rng = random.new(seed)
+  for turn in 0..6000 {
+    key = keys[rng.below(if turn % 2 == 0 { keys.size } else { 3 })]
+    if rng.below(4) < (if turn < 4000 { 3 } else { 1 }) {
+      map.append(key.lookup(), turn % 50)
+      plain.get_or_insert(key, []).push(turn % 50)
+    } else {
+      edit values = plain.get_or_insert(key, [])
+      value = rng.choice(values) else 0
+      expect map.remove(key.lookup(), value) == not values.is_empty()
+      if values.find(value) is some(at) { values.remove(at) }
+    }
+
+    expect map.get(key.lookup()) == plain[key]
+    if turn % 1500 == 1499 {
+      plain.retain((_, values) => not values.is_empty())
+      expect map.key_count() == plain.size and map.entries().count() == plain.size
+      expect map.entries().all(entry => entry.values == plain[entry.key])
+      expect keys.all(each_key => map.has(each_key.lookup()) == plain.has(each_key))
+      map.shrink_to_fit()
+    }
+  }
+}
+
+test "texts of any size agree with a Map" {
+  texts =
+    List.filled_by<Text>(900, n => "{"é".repeat(n % 21)}{n / 21}") + ["", "\u{0}", "\u{0}\u{0}"]
+  expect_same_as_map(texts, each(u64(0), 1))
+}
+
+test "generated texts agree with a Map" (texts: List<Text>) {
+  var map = MultiMap<Text, Int>.new(), plain = Map<Text, List<Int>>()
+  for at, text in texts {
+    for key in [text[..], text.first_bytes(at), text.last_bytes(at)] {
+      map.append(key, at)
+      plain.get_or_insert(key, []).push(at)
+    }
+  }
+
+  expect map.key_count() == plain.size and plain.all((key, values) => map.get(key) == values)
+}
+
+test "numbers agree with a Map" {
+  expect_same_as_map(List.filled_by(900, n => (n - 450) << 32), 0)
+}
+
+test "keys that hold a Text agree with a Map" {
+  expect_same_as_map(List.filled_by<(Text, u8)>(900, n => ("tag {n / 3}", u8(n % 3))), 0)
+}
+
+// A caller's key with its own lookup, whose hash is only as good as its number.
+data Sku { code: Text, number: u32 }
+
+Sku is Hashed {
+  fn hash(self, _seed: u64) -> u64 { @number }
+}
+
+Sku is TableKey {
+  Lookup = u32
+  fn lookup(self) -> u32 { @number }
+  fn hash_lookup(key: u32, _seed: u64) -> u64 { key }
+  fn matches(self, key: u32) -> Bool { @number == key }
+  fn from_lookup(key: u32) -> Sku { Sku { code: "sku-{key}", number: key } }
+}
+
+test "a caller's own type of key agrees with a Map" {
+  expect_same_as_map(List.filled_by(900, n => Sku.from_lookup(u32(n))), 0)
+}
