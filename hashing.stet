@@ -133,7 +133,7 @@ every variant of Hashed is Hashed {
 // Folds the two halves of a 128-bit product together, so that high and low bits affect each other.
 fn mix(state: u64, word: u64) -> u64 {
   // A fold leaves 0 and -1 as they are, so without the constant (0, 0) would collide with (-1, -1).
-  both = state ^ word ^ 0x243f_6a88_85a3_08d3
+  both = (state ^ 0x243f_6a88_85a3_08d3) ^ word
   (both *% splitmix.increment) ^ both.mul_high(splitmix.increment)
 }
 

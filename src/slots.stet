@@ -1,8 +1,8 @@
 // An open-addressed hash table that keeps each key and its payload in the slot itself.
 //
-// Each slot has a control byte. A search reads those eight at a time, from the key's home slot up,
-// until it has seen a group with an empty one. Most keys are within a slot or two of their homes,
-// so a search can fetch the right slot while it's still waiting for the control bytes.
+// Each slot has a control byte. A search reads those sixteen at a time, from the key's home slot
+// up, until it has seen a group with an empty one. Most keys are within a slot or two of their
+// homes, so a search can fetch the right slot while it's still waiting for the control bytes.
 
 import hint
 import splitmix
@@ -11,9 +11,9 @@ import ../hashing { TableKey }
 import ./bits { SparseSet }
 import ./group { Group, deleted, empty, lane_count, tag_of }
 
-// Keys and deleted slots number at most three for every four homes, so searches are short.
-const keys_per_four_homes = 3
-const min_capacity = 6
+// Keys and deleted slots number at most four for every five homes, so searches are short.
+const keys_per_spare_home = 4
+const min_capacity = 7
 
 const walk_block = 32     // How many neighboring slots a walk visits at a time.
 const walk_lookahead = 4  // How many blocks ahead a walk prefetches.
@@ -21,7 +21,7 @@ const walk_lookahead = 4  // How many blocks ahead a walk prefetches.
 type Slot<K: TableKey, P> { digest: K.Digest, payload: P, key: K }
 
 // What a search needs to know about a key, which an insertion can then use again.
-pub type Probe<K: TableKey> { digest: K.Digest, hash: u64 }
+pub type Probe<K: TableKey> { digest: K.Digest, is_whole: Bool, hash: u64 }
 
 pub type Slots<K: TableKey, P: Plain> {
   // Searches don't wrap around. Keys that overflow the last home go in extra slots after it.
@@ -30,6 +30,7 @@ pub type Slots<K: TableKey, P: Plain> {
   // A byte for each slot, and then an empty group that ends any search. A new table has none.
   controls: List<u8> = [],
   home_count: Size = 0,
+  pub readonly capacity: Size = 0,  // How many keys the table can hold without growing.
   pub readonly size: Size = 0,
   room: Size = 0,  // How many more of the empty slots may be filled.
   marked: SparseSet = SparseSet.new(),
@@ -38,23 +39,26 @@ pub type Slots<K: TableKey, P: Plain> {
 
 pub fn Slots.new(seed: u64) -> Slots<K, P> { Slots { seed } }
 
-// How many keys the table can hold without growing.
-pub fn Slots.capacity(self) -> Size { @home_count / 4 * keys_per_four_homes }
-
 pub inline fn Slots.probe(self, key: K.Lookup) -> Probe<K> {
   digest = K.digest_of_text(K.text_to_digest(key), @seed)
-  Probe { digest, hash: K.hash_of_digest(digest, @seed) else K.hash_lookup(key, @seed) }
+  hash = K.hash_of_digest(digest, @seed) else spread(K.hash_lookup(key, @seed))
+  Probe { digest, is_whole: K.is_whole_digest(digest), hash }
 }
 
 // Returns the position of the key's slot, which is good until the table is next rebuilt.
+//
+// In a large table, the processor overlaps as many searches as it has room for their instructions.
+// So each one that's added here costs about 1% of a lookup, though the time goes on cache misses.
 pub inline fn Slots.find(self, key: K.Lookup, probe: Probe<K>) -> Int? {
   var start = @home(probe.hash)
   @slots.prefetch(start)
-  @slots.prefetch(start + 2)
   while start <= @controls.size - lane_count {
     controls = Group.at(@controls, start)
-    for lane in controls.matching(tag_of(probe.hash)) {
-      if @slots[start + lane] is some(slot) and slot.holds(key, probe) { return start + lane }
+    var lanes = controls.matching(tag_of(probe.hash))
+    while not lanes.is_empty() {
+      at = start + lanes.first()
+      if @slots[at] is some(slot) and slot.holds(key, probe) { return at }
+      lanes = lanes.without_first()
     }
 
     if controls.has_empty() { break }
@@ -101,7 +105,7 @@ pub fn Slots.remove(edit self, at: Int) {
 // many keys again, so its cost is constant per key.
 pub inline fn Slots.reserve(edit self, more: Size) {
   if more > @room {
-    @rebuild(max(max(@capacity(), min_capacity), @size + max(more, @size / 2)))
+    @rebuild(max(max(@capacity, min_capacity), @size + max(more, @size / 2)))
   }
 }
 
@@ -154,37 +158,44 @@ fn Slots.next_block(self, first_step: Size) -> Walk? {
 
 fn reverse_low_bits(n: Size, bits: Int) -> Int { Int(u64(n).reverse_bits() >> (64 - bits)) }
 
-// A bit for each slot from `start` that holds a key.
+// A bit for each slot from `start` that holds a key. `end` is the end of a group or of the table.
 inline fn Slots.keys_between(self, start: Int, end: Int) -> u64 {
   var bits: u64 = 0
-  for at in start..end { bits |= u64(@controls[at] >> 7) << (at - start) }
+  for at in start..end by lane_count {
+    bits |= Group.at(@controls, at).occupied().bits << (at - start)
+  }
+
   bits
 }
 
 inline fn Slot.holds(self, key: K.Lookup, probe: Probe<K>) -> Bool {
-  @digest == probe.digest and (K.is_whole_digest(probe.digest) or @key.matches(key))
+  @digest == probe.digest and (probe.is_whole or @key.matches(key))
 }
 
-inline fn Slot.hash(self, seed: u64) -> u64 { K.hash_of_digest(@digest, seed) else @key.hash(seed) }
+inline fn Slot.hash(self, seed: u64) -> u64 {
+  K.hash_of_digest(@digest, seed) else spread(@key.hash(seed))
+}
 
 inline fn Slots.slot(self, at: Int) -> edit Slot<K, P> {
   edit slot = @slots[at] else panic("a position that was found holds a key")
   slot
 }
 
-// The multiplier makes a home depend on all of the hash. Homes are in the same order in a table of
-// any size, so a rebuild goes through memory in order.
-inline fn Slots.home(self, hash: u64) -> Int {
-  Int((hash *% splitmix.increment).mul_high(u64(@home_count)))
-}
+// Makes the top bits, which choose a home, depend on all of a hash that a caller may have written.
+inline fn spread(hash: u64) -> u64 { hash *% splitmix.increment }
+
+// Homes are in the same order in a table of any size, so a rebuild goes through memory in order.
+inline fn Slots.home(self, hash: u64) -> Int { Int(hash.mul_high(u64(@home_count))) }
 
 // The first slot from `home` up that has no key. It's added if all of them have one.
 inline fn Slots.vacancy(edit self, home: Int) -> Int {
   var start = home
   loop {
-    if Group.at(@controls, start).vacant().first() is some(lane) {
-      if start + lane == @slots.size { @add_slot() }
-      return start + lane
+    vacant = Group.at(@controls, start).vacant()
+    if not vacant.is_empty() {
+      at = start + vacant.first()
+      if at == @slots.size { @add_slot() }
+      return at
     }
 
     start += lane_count
@@ -204,8 +215,9 @@ fn Slots.rebuild(edit self, capacity: Size) {
 
   hint.no_inline()
   old_size = @slots.size
-  @home_count = capacity.ceil_div(keys_per_four_homes) * 4
-  @room = @capacity() - @size
+  @capacity = capacity
+  @home_count = capacity + capacity.ceil_div(keys_per_spare_home)
+  @room = capacity - @size
 
   // The allocations allow for some overflow, or else the first extra slot would double them.
   allocated = @home_count + min(@home_count / 4, 256)

@@ -34,7 +34,7 @@ test "colliding keys are found as in a Set" (toggles: List<(KeyNumber, KeyNumber
     expect slots.size == model.size
     expect model.all(number => slots.position(Colliding { number }) is not none)
     deleted_count = slots.controls.count(byte => byte == deleted)
-    expect slots.size + deleted_count + slots.room == slots.capacity()
+    expect slots.size + deleted_count + slots.room == slots.capacity
   }
 }
 
@@ -45,7 +45,7 @@ test "a steady turnover of keys doesn't keep growing the table" {
     if key >= 100 { slots.remove(try slots.position(key - 100)) }
   }
 
-  expect slots.size == 100 and slots.capacity() <= 204
+  expect slots.size == 100 and slots.capacity <= 204
 }
 
 // The most groups that any search has to pass.
@@ -63,7 +63,7 @@ test "keys in a regular pattern are spread out" {
   stride = each(1, 1000, 1 << 16, 1 << 32, 1 << 48)
   var slots = with_room(12_000)
   for n in 0..12_000 { slots.put(n * stride, n) }
-  expect slots.longest_search() < 40
+  expect slots.longest_search() < 20
 }
 
 test "keys in another table's order are spread out" {
@@ -72,7 +72,7 @@ test "keys in another table's order are spread out" {
   var walk = Walk {}
   for _ in 0..4000 {
     small.put(large.key(try large.next_position(edit walk)), 0)
-    if small.size % 100 == 0 { expect small.longest_search() < 40 }
+    if small.size % 100 == 0 { expect small.longest_search() < 20 }
   }
 }
 
@@ -80,10 +80,10 @@ test "reserved room is enough, and is given back by shrink_to_fit" {
   var slots = Slots<Int, Int>.new(0)
   slots.reserve(600)
   for key in 0..600 { slots.put(key, key) }
-  expect slots.capacity() == 600
+  expect slots.capacity == 600
   for key in 12..600 { slots.remove(try slots.position(key)) }
   slots.shrink_to_fit()
-  expect slots.capacity() == 12
+  expect slots.capacity == 12
   for key in 0..12 { expect slots.payload(try slots.position(key)) == key }
 }
 
@@ -103,7 +103,7 @@ test "keys that are merged from a table of the same size are spread out" {
 
   var walk = Walk {}
   for _ in 0..2000 { merged.put(other.key(try other.next_position(edit walk)), 0) }
-  expect merged.longest_search() < 40
+  expect merged.longest_search() < 20
 }
 
 test "removing keys doesn't change the order of the others" {
@@ -173,5 +173,5 @@ test "texts in a regular pattern are spread out" {
   slots.reserve(12_000)
   (before, after) = ("x".repeat(each(0, 3, 8, 16, 26, 40)), "y".repeat(each(0, 9)))
   for n in 0..12_000 { slots.put("{before}{n}{after}", n) }
-  expect slots.longest_search() < 40
+  expect slots.longest_search() < 20
 }
