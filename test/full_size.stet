@@ -29,6 +29,36 @@ fn tag_index(threshold: Percent) {
   verify_same(map, plain, threshold)
 }
 
+// Items with three tags each come and go. The tags have 1 to 40 bytes, and a few are popular.
+fn turnover() {
+  count = 600_000
+  var map = MultiMap<Text, Int>.new(), plain = Map<Text, List<Int>>(), rng = random.new(2)
+  tags = List.filled_by<Text>(3 * count, _ => {
+    number = rng.below([300, 100_000, 1_000_000_000][rng.below(3)])
+    "{number}{"-".repeat(number % 32)}"
+  })
+
+  for item in 0..count {
+    for tag in tags.chunk(item, 3) {
+      map.append(tag, item)
+      plain.get_or_insert(tag, []).push(item)
+    }
+
+    if item % 3 != 0 { continue }
+    removed = rng.below(item + 1)
+    for tag in tags.chunk(removed, 3) {
+      at = plain[tag].find(removed)
+      verify(map.remove(tag, removed) == (at is not none))
+      if at is some(index) { plain[tag].remove(index) }
+    }
+  }
+
+  plain.retain((_, items) => not items.is_empty())
+  verify_same(map, plain, 25)
+  verify(map.entries().count() == plain.size)
+  verify(map.entries().all(entry => entry.values == plain[entry.key]))
+}
+
 fn verify_same(map: MultiMap<Text, Int>, plain: Map<Text, List<Int>>, threshold: Percent) {
   verify(map.key_count() == plain.size and plain.all((tag, items) => map.get(tag) == items))
   verify(map.space().wasted <= map.space().cells * threshold / 100)
@@ -70,6 +100,7 @@ fn merged_indexes() {
 
 fn main() {
   for threshold in [0, 25, 100] { tag_index(threshold) }
+  turnover()
   many_short_lists()
   long_queues()
   merged_indexes()
