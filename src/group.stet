@@ -29,33 +29,33 @@ pub fn tag_of(hash: u64) -> u8 {
 // The group that starts at any byte of a table's control bytes.
 pub inline fn Group.at(controls: [u8], start: Int) -> Group {
   require 0 <= start <= controls.size - lane_count
-  tested claim every lane in 0..16 { result.bytes[lane] == controls[start + lane] }
+  claim every lane in 0..16 { result.bytes[lane] == controls[start + lane] }
 
   Group { bytes: controls[start..start + lane_count] }
 }
 
 // The lanes whose control byte is `byte`.
 pub inline fn Group.matching(self, byte: u8) -> Lanes {
-  tested claim every lane in 0..16 { result.includes(lane) == (@bytes[lane] == byte) }
+  claim every lane in 0..16 { result.includes(lane) == (@bytes[lane] == byte) }
 
   Lanes { bits: masks.bitmask_x16(lane => @bytes[lane] == byte) }
 }
 
 pub inline fn Group.has_empty(self) -> Bool {
-  tested claim result == any lane in 0..16 { @bytes[lane] == empty }
+  claim result == any lane in 0..16 { @bytes[lane] == empty }
 
   not @matching(empty).is_empty()
 }
 
 // The lanes that hold no key.
 pub inline fn Group.vacant(self) -> Lanes {
-  tested claim every lane in 0..16 { result.includes(lane) == (@bytes[lane] < 0x80) }
+  claim every lane in 0..16 { result.includes(lane) == (@bytes[lane] < 0x80) }
 
   Lanes { bits: masks.bitmask_x16(lane => @bytes[lane] < 0x80) }
 }
 
 pub inline fn Group.occupied(self) -> Lanes {
-  tested claim every lane in 0..16 { result.includes(lane) == (@bytes[lane] >= 0x80) }
+  claim every lane in 0..16 { result.includes(lane) == (@bytes[lane] >= 0x80) }
 
   Lanes { bits: masks.bitmask_x16(lane => @bytes[lane] >= 0x80) }
 }

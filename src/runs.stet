@@ -151,7 +151,7 @@ pub type Moves { ranks: Ranks }
 // Returns none if it didn't compact.
 pub inline fn Runs.compact_if_due(edit self) -> Moves? {
   // At or under the threshold, nothing changes.
-  tested claim if 100 * old @reserved >= (100 - old @max_waste_percent) * old @cells.size {
+  claim if 100 * old @reserved >= (100 - old @max_waste_percent) * old @cells.size {
     result is none and identical(self, old self)
   } else {
     result is not none and @compactions == old @compactions + 1
