@@ -89,6 +89,7 @@ inline fn each_word(start: Size, end: Size, visit: fn(Int, u64)) {
 
 // Going through it takes time in proportion to how many positions it has, however large they are.
 pub type SparseSet {
+  first: u64 = 0,  // It stands in for the first word, so that a small set allocates nothing.
   words: List<u64> = [],
   used: List<Int> = [],  // The indexes of the words that aren't 0.
 }
@@ -96,27 +97,37 @@ pub type SparseSet {
 pub fn SparseSet.new() -> SparseSet { SparseSet {} }
 
 pub inline fn SparseSet.add(edit self, position: Size) {
-  if position / 64 >= @words.size { @words.grow_to(position / 64 + 1, 0) }
-  edit word = @words[position / 64]
-  if word == 0 { @used.push(position / 64) }
-  word |= u64(1) << (position % 64)
+  index = position / 64
+  bit = u64(1) << (position % 64)
+  if index == 0 {
+    @first |= bit
+    return
+  }
+
+  @words.grow_to(index + 1, 0)
+  if @words[index] == 0 { @used.push(index) }
+  @words[index] |= bit
 }
 
 pub inline fn SparseSet.has(self, position: Size) -> Bool {
-  word = @words.get(position / 64) else return false
+  word = if position < 64 { @first } else { @words.get(position / 64) else return false }
   (word >> (position % 64)) & 1 != 0
 }
 
 // Removes the positions for which `keep` returns false.
 pub inline fn SparseSet.retain(edit self, keep: fn(Int) -> Bool) {
+  retain_bits(edit @first, keep)
   @used.retain(index => {
-    var left = @words[index]
-    while left != 0 {
-      bit = left.trailing_zeros()
-      if not keep(index * 64 + bit) { @words[index] ^= u64(1) << bit }
-      left &= left - 1
-    }
-
+    retain_bits(edit @words[index], bit => keep(index * 64 + bit))
     @words[index] != 0
   })
+}
+
+inline fn retain_bits(edit word: u64, keep: fn(Int) -> Bool) {
+  var left = copy word
+  while left != 0 {
+    bit = left.trailing_zeros()
+    if not keep(bit) { word ^= u64(1) << bit }
+    left &= left - 1
+  }
 }
