@@ -39,7 +39,7 @@ A key disappears with its last value. Lookups, appends and removals at either en
 ## The threshold
 Relocations and removals leave cells that no list owns. When *more* than `max_waste_percent` of the shared array is such waste (25 by default), the call that caused it slides the lists together. That visits the whole array, so its cost for each wasted cell rises as the threshold falls. At 0, any call that leaves a gap pays for it in full. At 100 the map never compacts, and the array can keep growing.
 
-Apart from waste, a list owns at most twice the cells that it fills, and a 32-byte record. A slot for an Int key and a u32 value takes 17 bytes, and at most three quarters of the slots are used. Removing keys doesn't shrink the hash table until you call `shrink_to_fit`.
+Apart from waste, a list owns at most twice the cells that it fills, and a bit for each. One that owns more than 255 cells also has a 24-byte record. With u32 values, a slot takes 17 bytes for an Int key. It takes 65 for a Text, as well as the Text's own allocation, because it has a copy of up to 31 of the key's bytes to save a cache miss. At most four fifths of the slots are used. Removing keys doesn't shrink the hash table until you call `shrink_to_fit`.
 
 ## Keys and values
 Values are plain data, such as ids or records of numbers. Keys can be integers, Bool, Char or Text, or tuples, lists, arrays, variants and `data` records of those. A Text key is looked up by a Str, with no copy.
@@ -73,20 +73,24 @@ These are nanoseconds a call on one machine, with a million lone values and a hu
 
 | | Int keys | Map of Lists | Text keys | Map of Lists |
 |-|-:|-:|-:|-:|
-| Get | 18 | 62 | 74 | 100 |
-| Get a missing key | 12 | 19 | 22 | 26 |
-| Remove a key | 21 | 80 | 104 | 170 |
-| Append to a long list | 15 | 13 | 16 | 17 |
-| Add a new key | 58 | 48 | 136 | 81 |
+| Get | 14 | 72 | 38 | 111 |
+| Get a missing key | 9 | 19 | 19 | 29 |
+| Remove a key | 20 | 85 | 74 | 212 |
+| Append to a long list | 12 | 13 | 17 | 17 |
+| Add a new key | 50 | 47 | 137 | 83 |
 
-Adding keys is slower because growth moves whole slots, so call `reserve` if you know the count. A new Int key then takes 20 ns, and a million of them peak at 23 MB. Without `reserve` they peak at 54 MB, and the Map of Lists at 67 MB.
+Adding keys is slower because growth moves whole slots, so call `reserve` if you know the count. A new Int key then takes 20 ns, and a million of them peak at 21 MB. Without `reserve` they peak at 26 MB.
+
+`remove` has to scan the key's list from its start. If you add values in order, as with rising ids, it's quicker on a long list to find the position with `get(key).partition_point(…)` and call `remove_at`.
+
+bench/tags.stet times a whole index: a million items with three tags each, ten million lookups, a fifth of the items replaced, and a visit to every entry. That takes about 1.1 s and 54 MB with Int tags, and 2.2 s and 138 MB with Text tags. bench/unusual.stet times other uses, such as tiny maps and long keys.
 
 ## What's proved, and what's tested
 Three small parts are proved:
 - The step that decides whether to compact does so exactly when the counted waste is past the threshold, and otherwise changes nothing. That the count is right, and that the step runs whenever it should, is only tested.
-- The bit tricks that set and match eight slots' control bytes at once agree with doing so a byte at a time.
+- Matching sixteen slots' control bytes at once picks the same slots as testing a byte at a time. Going through the slots that were picked is only tested.
 - The formula for a run's new capacity gives between one and two times its size.
 
-The rest is tested, including that values keep their order, that one list never alters another, and that a key goes with its last value. Generated and long random sequences of calls are compared with a plain list of pairs after each call. Other tests check that runs never overlap and that colliding keys are found, and test/full_size.stet runs the built package on a million keys.
+The rest is tested, including that values keep their order, that one list never alters another, and that a key goes with its last value. Generated and long random sequences of calls are compared with a plain list of pairs after each call. Text, integer, compound and callers' own keys are compared with a Map of Lists. Other tests check that runs never overlap, that colliding keys are found, and that a short Text can be read back from the copy in its slot, which is all that a lookup compares. Last, test/full_size.stet runs the built package on a million keys.
 
-Indexes and arithmetic that the compiler can't prove safe are checked at run time. A list's id has 32 bits, so a map panics if 2^32 of its keys have several values at once.
+Indexes and arithmetic that the compiler can't prove safe are checked at run time. A record's id has 32 bits, so a map panics if more than 2^32 of its lists need a record at once. Those are the lists that have owned more than 255 cells, or have started past the array's first 2^32.

@@ -51,7 +51,7 @@ pub Text is Digested {
   }
 
   inline fn hash_of_digest(digest: TextDigest, seed: u64) -> u64? {
-    // UTF-8 never has this constant's top byte, so no text makes a factor 0 by cancelling it.
+    // UTF-8 never has this constant's top byte, so no text makes a factor 0 by canceling it.
     salt: u64 = 0xf93f_6a88_85a3_08d3
     front = fold(digest.first ^ (seed ^ 0xf819_8a2e_0370_7344), digest.second ^ salt)
     fold(front ^ digest.third, digest.fourth ^ salt)

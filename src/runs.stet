@@ -280,5 +280,5 @@ fn Runs.add_record(edit self, extent: Extent) -> u32 {
   }
 
   @records.push(extent)
-  u32.of(@records.size - 1) else panic("a multimap holds fewer than 2^32 lists")
+  u32.of(@records.size - 1) else panic("a multimap holds at most 2^32 long lists")
 }

@@ -126,8 +126,7 @@ pub inline fn Slots.edit_marked(edit self, change: fn(edit P) -> Bool) {
 
 pub fn Slots.clear(edit self) { self = Slots.new(@seed) }
 
-// How far a visit to all the keys has got. `left` has a bit for each key of the block that's to
-// come.
+// How far a visit to all the keys has got. `left` has a bit for each of the block's remaining keys.
 pub data Walk { step: Size = 0, block_start: Size = 0, left: u64 = 0 }
 
 // Returns the position of the walk's next key. Blocks are visited in bit-reversed order, so that
@@ -226,8 +225,7 @@ fn Slots.rebuild(edit self, capacity: Size) {
   for _ in old_size..@home_count { @slots.push(none) }  // `grow_to` would make a second list.
   @controls.grow_to(@home_count + lane_count, empty)
 
-  // It goes from the top down. A key whose new home hasn't been cleared yet has to wait until it
-  // is.
+  // It goes from the top down. A key has to wait if its new home hasn't been cleared yet.
   var waiting = List<Moving<K, P>>()
   marked = replace(edit @marked, SparseSet.new())
   for block in reverse 0..old_size.ceil_div(64) {
