@@ -6,8 +6,6 @@
 
 pub module
 
-import hint
-
 import ./hashing { TableKey }
 import ./src/runs { Moves, Run, Runs }
 import ./src/slots { Slots, Walk }
@@ -214,7 +212,6 @@ inline fn MultiMap.compact_if_due(edit self) {
 }
 
 fn MultiMap.follow(edit self, moves: Moves) {
-  hint.no_inline()
   @edit_runs((edit runs, edit run) => runs.follow(edit run, moves))
 }
 

@@ -6,8 +6,6 @@
 // Callers keep each list's Run, which for most lists says where it is, with no record to look up.
 // So after a compaction they have to pass each of their Runs to `follow`.
 
-import hint
-
 import ./bits { RangeSet, Ranks }
 
 pub type Percent = Int where 0 <= it <= 100
@@ -211,7 +209,6 @@ fn Runs.make_room(edit self, edit extent: Extent, size: Size) {
 // Slides the runs together. They keep their spare room, or else each one's next value would
 // relocate it, and soon bring on another compaction.
 fn Runs.compact(edit self) -> Moves {
-  hint.no_inline()
   var from = @owned.first_present(0, @last_end), end = 0
   while from < @last_end {
     gap = @owned.first_absent(from, @last_end)

@@ -4,7 +4,6 @@
 // up, until it has seen a group with an empty one. Most keys are within a slot or two of their
 // homes, so a search can fetch the right slot while it's still waiting for the control bytes.
 
-import hint
 import splitmix
 
 import ../hashing { TableKey }
@@ -202,7 +201,6 @@ inline fn Slots.vacancy(edit self, home: Int) -> Int {
 }
 
 fn Slots.add_slot(edit self) {
-  hint.no_inline()
   @slots.push(none)
   @controls.push(empty)
 }
@@ -212,7 +210,6 @@ fn Slots.add_slot(edit self) {
 fn Slots.rebuild(edit self, capacity: Size) {
   require capacity >= @size
 
-  hint.no_inline()
   old_size = @slots.size
   @capacity = capacity
   @home_count = capacity + capacity.ceil_div(keys_per_spare_home)
