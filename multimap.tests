@@ -125,3 +125,25 @@ test "a map that was cleared is empty, and keeps its threshold" {
   index.remove_key(1)
   expect index.space() == Space { cells: 3, wasted: 3, compactions: 0 }
 }
+
+test "a map that was cleared keeps its count of compactions" {
+  var index = four_pairs(0)
+  for key in 0..2 { index.remove_key(key) }
+  index.clear()
+  expect index.space() == Space { cells: 0, wasted: 0, compactions: 2 }
+}
+
+// A caller only sees the seed in the order of the keys.
+fn order_of_new_keys(take index: MultiMap<Int, Int>) -> List<Int> {
+  for key in 0..50 { index.append(key, key) }
+  index.entries().map(entry => Int(entry.key))
+}
+
+test "the seed decides the order of the keys, even in a map that was cleared" {
+  var cleared = MultiMap<Int, Int>.new(seed: 7)
+  cleared.extend(1, [5, 6])
+  cleared.clear()
+  order = order_of_new_keys(cleared)
+  expect order == order_of_new_keys(MultiMap.new(seed: 7))
+  expect order != order_of_new_keys(MultiMap.new(seed: 0))
+}

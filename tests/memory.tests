@@ -1,0 +1,61 @@
+// Checks when the package asks the heap for memory. A test can't see memory being freed, but it can
+// see that the map has to ask for it again.
+import multimap { MultiMap }
+import sim
+
+const value_bytes = 8
+const long_list: List<Int> = List.filled(10_000, 7)
+
+fn bytes_to_add_keys(edit map: MultiMap<Int, Int>, first: Int, count: Int) -> Int {
+  sim.bytes_allocated(() => for key in first..first + count { map.append(key, key) })
+}
+
+fn bytes_to_add_list(edit map: MultiMap<Int, Int>, key: Int) -> Int {
+  sim.bytes_allocated(() => map.extend(key, long_list))
+}
+
+test "keys that were reserved are added without allocating" {
+  (present, more) = (each(0, 5, 300), each(1, 8, 100, 1000))
+  var map = MultiMap<Int, Int>.new()
+  for key in 0..present { map.append(key, key) }
+  for key in 0..each(0, present / 2) { map.remove_key(key) }
+  map.reserve(more)
+  expect bytes_to_add_keys(edit map, first: present, count: more) == 0
+}
+
+test "a compaction gives memory back once half of the array is free" {
+  var map = MultiMap<Int, Int>.new(max_waste_percent: 0)
+  for key in 0..4 { map.extend(key, long_list) }
+  removed = each(1, 2, 4)
+  for key in 0..removed { map.remove_key(key) }
+  expect map.space().compactions == removed
+  asked_again = bytes_to_add_list(edit map, key: 0) >= long_list.size * value_bytes
+  expect asked_again == (removed >= 2)
+}
+
+test "shrink_to_fit gives back the memory that a compaction kept" {
+  var map = MultiMap<Int, Int>.new(max_waste_percent: 0)
+  for key in 0..4 { map.extend(key, long_list) }
+  map.remove_key(0)
+  map.shrink_to_fit()
+  expect bytes_to_add_list(edit map, key: 0) >= long_list.size * value_bytes
+}
+
+test "the slots of removed keys are kept until shrink_to_fit" {
+  var map = MultiMap<Int, Int>.new()
+  map.reserve(2000)
+  for key in 0..1000 { map.append(key, key) }
+  for key in 0..1000 { map.remove_key(key) }
+  expect bytes_to_add_keys(edit map, first: 0, count: 500) == 0
+  map.shrink_to_fit()
+  expect bytes_to_add_keys(edit map, first: 500, count: 500) >= 500 * value_bytes
+}
+
+test "clear gives back the slots and the shared array" {
+  var map = MultiMap<Int, Int>.new()
+  for_keys = bytes_to_add_keys(edit map, first: 0, count: 1000)
+  for_list = bytes_to_add_list(edit map, key: 0)
+  map.clear()
+  expect bytes_to_add_keys(edit map, first: 0, count: 1000) == for_keys
+  expect bytes_to_add_list(edit map, key: 0) == for_list
+}
