@@ -2,23 +2,54 @@
 import multimap { MultiMap, Percent, Space }
 import random
 
-// With few keys and values, steps often meet the same ones. There are more keys than one group of
-// slots holds.
-const key_count = 9
+// With few keys and values, steps often meet the same ones. Many keys fill three groups of slots.
+const few_keys = 9
+const many_keys = 48
 
-type Tag = Int where 0 <= it < key_count
+type Tag = Int where 0 <= it < many_keys
 type Item = Int where 0 <= it <= 12
 type Position = Int where -1 <= it <= 12
+
+// The sizes on either side of those at which a list comes to own more than 255 cells, and so needs
+// a record: when it's given spare room, and when it has used that up.
+table Edge      | size: Int {
+  given_255     | 170
+  given_256     | 171
+  fills_255     | 255
+  overflows_255 | 256
+}
 
 type Step =
   | append(Tag, Item)
   | extend(Tag, List<Item>)
+  | extend_to(Tag, Edge)
   | remove(Tag, Item)
   | remove_at(Tag, Position)
   | remove_key(Tag)
   | keep_below(Tag, Item)
   | reserve(Item)
   | shrink_to_fit
+  | set_threshold(Percent)
+  | clear
+
+// The same step, on one of the first few keys.
+fn Step.among(self, key_count: Int) -> Step {
+  match self {
+    :append(key, value) => :append(key % key_count, value)
+    :extend(key, values) => :extend(key % key_count, values)
+    :extend_to(key, edge) => :extend_to(key % key_count, edge)
+    :remove(key, value) => :remove(key % key_count, value)
+    :remove_at(key, index) => :remove_at(key % key_count, index)
+    :remove_key(key) => :remove_key(key % key_count)
+    :keep_below(key, limit) => :keep_below(key % key_count, limit)
+    :reserve(_) | :shrink_to_fit | :set_threshold(_) | :clear => self
+  }
+}
+
+// The values that bring a list of this size up to an edge.
+fn padding(key: Int, size: Int, edge: Edge) -> List<Int> {
+  List.filled_by(max(edge.size - size, 0), at => (key + at + at / 13) % 13)
+}
 
 data Pair { key: Int, value: Int }
 type Model { pairs: List<Pair> = [] }
@@ -32,6 +63,9 @@ fn Model.apply(edit self, step: Step) -> Int? {
   match step {
     :append(key, value) => @pairs.push(Pair { key, value })
     :extend(key, values) => for value in values { @pairs.push(Pair { key, value }) }
+    :extend_to(key, edge) => {
+      for value in padding(key, @get(key).size, edge) { @pairs.push(Pair { key, value }) }
+    }
     :remove(key, value) => return @pairs.remove(try @pairs.find(Pair { key, value })).value
     :remove_at(key, index) => {
       positions = List.filled_by(@pairs.size, at => at).filter(at => @pairs[at].key == key)
@@ -43,7 +77,8 @@ fn Model.apply(edit self, step: Step) -> Int? {
       return count
     }
     :keep_below(key, limit) => @pairs.retain(pair => pair.key != key or pair.value < limit)
-    :reserve(_) | :shrink_to_fit => {}
+    :clear => @pairs.clear()
+    :reserve(_) | :shrink_to_fit | :set_threshold(_) => {}
   }
 
   none
@@ -53,28 +88,34 @@ fn apply(edit map: MultiMap<Int, Int>, step: Step) -> Int? {
   match step {
     :append(key, value) => map.append(key, value)
     :extend(key, values) => map.extend(key, values.map(value => Int(value)))
+    :extend_to(key, edge) => map.extend(key, padding(key, map.get(key).size, edge))
     :remove(key, value) => if map.remove(key, value) { return value }
     :remove_at(key, index) => return map.remove_at(key, index)
     :remove_key(key) => return map.remove_key(key)
     :keep_below(key, limit) => map.retain(key, value => value < limit)
     :reserve(more) => map.reserve(more)
     :shrink_to_fit => map.shrink_to_fit()
+    :set_threshold(percent) => map.set_max_waste_percent(percent)
+    :clear => map.clear()
   }
 
   none
 }
 
 fn expect_same_values(map: MultiMap<Int, Int>, model: Model) {
+  var lists = List.filled(many_keys, List<Int>())
+  for pair in model.pairs { lists[pair.key].push(pair.value) }
   keys = Set.of(model.pairs.map(pair => pair.key))
-  for key in 0..key_count {
-    expect map.get(key) == model.get(key) and map.has(key) == keys.has(key)
+  for key, values in lists {
+    expect map.get(key) == values and map.has(key) == keys.has(key)
   }
 
   expect map.key_count() == keys.size and map.value_count == model.pairs.size
+  expect map.is_empty() == keys.is_empty()
   expect map.entries().map(entry => Int(entry.key)).sorted() == keys.keys().sorted()
-  expect map.entries().all(entry => entry.values == model.get(entry.key))
+  expect map.entries().all(entry => entry.values == lists[entry.key])
 
-  listed = keys.map(key => model.get(key).size).filter(size => size > 1).sum()
+  listed = lists.map(values => values.size).filter(size => size > 1).sum()
   expect listed <= map.space().cells - map.space().wasted <= 2 * listed
 }
 
@@ -82,7 +123,7 @@ fn expect_same_values(map: MultiMap<Int, Int>, model: Model) {
 fn expected_space(map: MultiMap<Int, Int>, step: Step, threshold: Percent) -> Space {
   var uncompacted = map
   uncompacted.set_max_waste_percent(100)
-  _ = apply(edit uncompacted, step)
+  if step is not :set_threshold(_) { _ = apply(edit uncompacted, step) }
   Space { cells, wasted, compactions } = uncompacted.space()
   expect compactions == map.space().compactions
   if wasted > cells * threshold / 100 {
@@ -92,9 +133,10 @@ fn expected_space(map: MultiMap<Int, Int>, step: Step, threshold: Percent) -> Sp
   }
 }
 
-fn check_steps(steps: [Step], threshold: Percent, seed: u64) {
-  var map = MultiMap<Int, Int>.new(threshold, seed), model = Model {}
+fn check_steps(steps: [Step], first_threshold: Percent, seed: u64) {
+  var threshold = first_threshold, map = MultiMap<Int, Int>.new(threshold, seed), model = Model {}
   for step in steps {
+    if step is :set_threshold(percent) { threshold = percent }
     space = expected_space(map, step, threshold)
     expect apply(edit map, step) == model.apply(step)
     expect map.space() == space
@@ -103,12 +145,26 @@ fn check_steps(steps: [Step], threshold: Percent, seed: u64) {
 }
 
 test "it agrees with a list of pairs" (steps: List<Step>, threshold: Percent, seed: u64) {
-  check_steps(steps, threshold, seed)
+  for key_count in [few_keys, many_keys] {
+    check_steps(steps.map(step => step.among(key_count)), threshold, seed)
+  }
 }
 
 test "it agrees when every key starts with a list" (steps: List<Step>, threshold: Percent) {
-  filling = List.filled_by(4 * key_count, turn => Step.append(turn % key_count, turn % 13))
-  check_steps(filling + steps, threshold, seed: 0)
+  for key_count in [few_keys, many_keys] {
+    filling = List.filled_by(4 * key_count, turn => Step.append(turn % key_count, turn % 13))
+    check_steps(filling + steps.map(step => step.among(key_count)), threshold, seed: 0)
+  }
+}
+
+test "it agrees when lists are about to need a record" (
+  edges: [Edge; 3],
+  steps: List<Step>,
+  threshold: Percent,
+) {
+  var filling = List.filled_by(3, key => Step.extend_to(key, :given_255))
+  for key, edge in edges { filling.push(:extend_to(key, edge)) }
+  check_steps(filling + steps.map(step => step.among(3)), threshold, seed: 0)
 }
 
 // Generated lists of steps are short, so this makes lists grow long and drain again.
@@ -117,7 +173,7 @@ test "it agrees with a list of pairs over a long run" {
   var rng = random.new(threshold), steps = List<Step>()
   for turn in 0..1500 {
     if turn % 100 == 99 { steps.push(:shrink_to_fit) }
-    key = rng.below(rng.below(key_count) + 1)
+    key = rng.below(rng.below(few_keys) + 1)
     is_growing = turn % 750 < 300
     steps.push(match rng.below(if is_growing { 20 } else { 5 }) {
       0 => :remove(key, rng.below(13))
@@ -128,4 +184,27 @@ test "it agrees with a list of pairs over a long run" {
   }
 
   check_steps(steps, threshold, seed: 0)
+}
+
+// Many keys come and go, while three lists gain and lose their records.
+test "it agrees over a long run of every kind of step" {
+  seed = each(0..6)
+  var rng = random.new(seed)
+  steps = List.filled_by<Step>(1200, turn => {
+    if turn == 800 { return :clear }
+    key = rng.below(if turn % 2 == 0 { many_keys } else { 3 })
+    match rng.below(20) {
+      0 | 1 => :extend_to(key % 3, Edge.all[rng.below(Edge.all.size)])
+      2 | 3 => :extend(key, List.filled_by<Item>(rng.below(6), _ => rng.below(13)))
+      4 | 5 => :remove(key, rng.below(13))
+      6 | 7 => :remove_at(key, rng.below(3))
+      8 | 9 => :remove_key(key)
+      10 | 11 => :keep_below(key, rng.below(13))
+      12 => :set_threshold([0, 10, 25, 60, 100][rng.below(5)])
+      13 => if turn % 3 == 0 { :reserve(12) } else { :shrink_to_fit }
+      else => :append(key, rng.below(13))
+    }
+  })
+
+  check_steps(steps, first_threshold: 25, seed: u64(seed))
 }
