@@ -6,6 +6,8 @@
 
 import ../hashing { TableKey }
 
+part proofs/digests
+
 // Equal keys have equal digests.
 pub trait Digested {
   type Digest: Plain + Equal
@@ -34,6 +36,8 @@ pub Text is Digested {
   // The words overlap, so that texts of most sizes take the same path, with no loop to mispredict.
   // The byte that the size replaces is always in `first` or `second` too.
   inline fn digest_of_text(text: Str, seed: u64) -> TextDigest {
+    claim Int(result.third & 0xff) == if text.size <= max_short_size { text.size } else { 0xff }
+
     size = text.size
     if 8 <= size <= max_short_size {
       step = size / 16 * 8
@@ -58,6 +62,19 @@ pub Text is Digested {
   }
 
   inline fn is_whole_digest(digest: TextDigest) -> Bool { digest.third & 0xff != long_marker }
+}
+
+// A lookup compares nothing but the digest of a short Text, and no other Text of any size has it.
+pub proof fn only_one_text_has_a_whole_digest(one: Str, other: Str, seed: u64) {
+  spec digest = Text.digest_of_text(one, seed)
+
+  claim Text.is_whole_digest(digest) == (one.size <= 31)
+  claim if Text.is_whole_digest(digest) and digest == Text.digest_of_text(other, seed) {
+    one == other
+  } by {
+    prove one.size == other.size
+    if one.size < 8 { tiny_texts_match(one, other) } else { short_texts_match(one, other) }
+  }
 }
 
 pub data NoDigest {}
