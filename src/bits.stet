@@ -1,40 +1,85 @@
 // Two sets of positions that take a bit for each: one for ranges, and one for a scattered few.
 
+part proofs/bits
+
 // It holds positions below the size that it was last given.
 pub type RangeSet { words: List<u64> = [] }
 
-pub fn RangeSet.new() -> RangeSet { RangeSet {} }
+pub spec fn RangeSet.has(self, position: Int) -> Bool {
+  opaque
+  0 <= position < 64 * @words.size and has_bit(@words[position / 64], position % 64)
+}
 
-pub inline fn RangeSet.grow_to(edit self, size: Size) { @words.grow_to(size.ceil_div(64), 0) }
+// It has a bit for each position below this.
+pub spec fn RangeSet.limit(self) -> Int { 64 * @words.size }
+
+// How many of the set's positions come before this one.
+pub spec fn RangeSet.rank(self, position: Int) -> Int {
+  opaque
+
+  claim 0 <= result <= max(position, 0)
+
+  if position <= 0 { 0 } else { @rank(position - 1) + Int(@has(position - 1)) }
+}
+
+pub fn RangeSet.new() -> RangeSet {
+  claim every at: Int { not result.has(at) }
+
+  RangeSet {}
+}
+
+pub inline fn RangeSet.grow_to(edit self, size: Size) {
+  claim @limit() >= max(size, (old self).limit())
+  claim every at: Int { @has(at) == (old self).has(at) }
+
+  @words.grow_to(size.ceil_div(64), 0)
+}
 
 // Makes the set hold just the positions below `size`.
 pub fn RangeSet.reset(edit self, size: Size) {
+  claim @limit() >= size
+  claim every at: Int { @has(at) == (0 <= at < size) }
+
   @words.clear()
   @grow_to(size)
   @add(0, size)
 }
 
-pub fn RangeSet.shrink_to_fit(edit self) { @words.shrink_to_fit() }
+pub fn RangeSet.shrink_to_fit(edit self) {
+  claim identical(self, old self)
 
-pub inline fn RangeSet.add(edit self, start: Size, end: Size) {
-  each_word(start, end, (index, mask) => { @words[index] |= mask })
+  @words.shrink_to_fit()
 }
 
-pub inline fn RangeSet.remove(edit self, start: Size, end: Size) {
-  each_word(start, end, (index, mask) => { @words[index] &= ~mask })
-}
+pub inline fn RangeSet.add(edit self, start: Size, end: Size) { @fill(start, end, true) }
+pub inline fn RangeSet.remove(edit self, start: Size, end: Size) { @fill(start, end, false) }
 
 // The first position from `start` that's in the set, or `end` if none comes before that.
-pub fn RangeSet.first_present(self, start: Size, end: Size) -> Size { @first(start, end, flip: 0) }
+pub fn RangeSet.first_present(self, start: Size, end: Size) -> Size {
+  claim min(start, end) <= result <= end and (result == end or @has(result))
+  claim every at in start..result { not @has(at) }
+
+  @first(start, end, is_present: true)
+}
 
 pub fn RangeSet.first_absent(self, start: Size, end: Size) -> Size {
-  @first(start, end, flip: u64.max_value())
+  claim min(start, end) <= result <= end and (result == end or not @has(result))
+  claim every at in start..min(result, @limit()) { @has(at) }
+
+  @first(start, end, is_present: false)
 }
 
 // The position after the set's last, or 0. None of them may be `limit` or more.
 pub fn RangeSet.end(self, limit: Size) -> Size {
+  claim result == 0 or @has(result - 1)
+  claim every at in result..limit { not @has(at) }
+
   for index in reverse 0..limit.ceil_div(64) {
-    if @words[index] != 0 { return index * 64 + @words[index].bit_width() }
+    invariant every at in index * 64..limit { not @has(at) }
+
+    word = @words[index]
+    proof highest_bit(word)
+    if word != 0 { return index * 64 + word.bit_width() }
   }
 
   0
@@ -45,46 +90,122 @@ pub type Ranks { words: List<RankedWord> }
 
 type RankedWord { bits: u64, count_before: Size }
 
+pub spec fn Ranks.are_of(self, set: RangeSet) -> Bool {
+  opaque
+  @words.size == set.words.size and every index, word in @words {
+    word.bits == set.words[index] and word.count_before == set.rank(64 * index)
+  }
+}
+
 pub fn RangeSet.ranks(self) -> Ranks {
-  var count = 0
-  words = @words.map(bits => {
+  claim result.are_of(self)
+
+  var words = List<RankedWord>(), count = 0
+  words.reserve_exact(@words.size)
+  for done, bits in @words {
+    invariant words.size == done and count == @rank(64 * done)
+    invariant every index, word in words {
+      word.bits == @words[index] and word.count_before == @rank(64 * index)
+    }
+
+    proof rank_after_word(self, done)
+    words.push(RankedWord { bits, count_before: count })
     count += bits.count_ones()
-    RankedWord { bits, count_before: count - bits.count_ones() }
-  })
+  }
 
   Ranks { words }
 }
 
 pub inline fn Ranks.count_before(self, position: Size) -> Size {
+  claim every set: RangeSet {
+    if @are_of(set) { result == set.rank(position) }
+  } by {
+    rank_in_word(set, position / 64, position % 64)
+  }
+
   word = @words[position / 64]
-  word.count_before + (word.bits & ~bits_from(position)).count_ones()
+  word.count_before + (word.bits & ~bits_from(position % 64)).count_ones()
 }
 
-inline fn RangeSet.first(self, start: Size, end: Size, flip: u64) -> Size {
-  var wanted = bits_from(start)
+inline fn RangeSet.first(self, start: Size, end: Size, is_present: Bool) -> Size {
+  claim min(start, end) <= result <= end and (result == end or @has(result) == is_present)
+  claim every at in start..min(result, @limit()) { @has(at) != is_present }
+
+  var wanted = bits_from(start % 64)
   for index in start / 64..min(end.ceil_div(64), @words.size) {
-    found = (@words[index] ^ flip) & wanted
+    invariant every bit in 0..64 { has_bit(wanted, bit) == (index * 64 + bit >= start) }
+    invariant every at in start..index * 64 { @has(at) != is_present }
+
+    found = matching_bits(@words[index], wanted, is_present)
+    proof lowest_bit(found)
     if found != 0 { return min(index * 64 + found.trailing_zeros(), end) }
-    wanted = u64.max_value()
+    wanted = bits_from(0)
   }
 
   end
 }
 
-// The bits of a position's word, from its own on.
-fn bits_from(position: Size) -> u64 { u64.max_value() <<% (position % 64) }
-
-// Calls `visit` with the index of each word that a range touches, and its bits in that word.
-inline fn each_word(start: Size, end: Size, visit: fn(Int, u64)) {
-  if start >= end { return }
-  var mask = bits_from(start)
-  last = end - 1
-  for index in start / 64..last / 64 {
-    visit(index, mask)
-    mask = u64.max_value()
+inline fn RangeSet.fill(edit self, start: Size, end: Size, is_present: Bool) {
+  claim @limit() == (old self).limit()
+  claim every at: Int {
+    @has(at) == if start <= at < end { is_present } else { (old self).has(at) }
   }
 
-  visit(last / 64, mask & (u64.max_value() >> (63 - last % 64)))
+  if start >= end { return }
+  var mask = bits_from(start % 64)
+  last = end - 1
+  for index in start / 64..last / 64 {
+    invariant @limit() == (old self).limit()
+    invariant every bit in 0..64 { has_bit(mask, bit) == (index * 64 + bit >= start) }
+    invariant every at: Int {
+      @has(at) == if start <= at < index * 64 { is_present } else { (old self).has(at) }
+    }
+
+    @fill_word(index, mask, is_present)
+    mask = bits_from(0)
+  }
+
+  @fill_word(last / 64, bits_through(mask, last % 64), is_present)
+}
+
+inline fn RangeSet.fill_word(edit self, index: Size, mask: u64, is_present: Bool) {
+  claim @limit() == (old self).limit()
+  claim every at: Int {
+    @has(at)
+      == if at / 64 == index and has_bit(mask, at % 64) { is_present } else { (old self).has(at) }
+  }
+
+  @words[index] = with_bits(@words[index], mask, is_present)
+}
+
+type Bit = Int where 0 <= it < 64
+
+inline fn bits_from(first: Bit) -> u64 {
+  claim every bit in 0..64 { has_bit(result, bit) == (bit >= first) }
+
+  u64.max_value() <<% first
+}
+
+inline fn bits_through(word: u64, last: Bit) -> u64 {
+  claim every bit in 0..64 { has_bit(result, bit) == (has_bit(word, bit) and bit <= last) }
+
+  word & (u64.max_value() >> (63 - last))
+}
+
+inline fn matching_bits(word: u64, mask: u64, is_set: Bool) -> u64 {
+  claim every bit in 0..64 {
+    has_bit(result, bit) == (has_bit(mask, bit) and has_bit(word, bit) == is_set)
+  }
+
+  if is_set { word & mask } else { ~word & mask }
+}
+
+inline fn with_bits(word: u64, mask: u64, is_set: Bool) -> u64 {
+  claim every bit in 0..64 {
+    has_bit(result, bit) == if has_bit(mask, bit) { is_set } else { has_bit(word, bit) }
+  }
+
+  if is_set { word | mask } else { word & ~mask }
 }
 
 // Going through it takes time in proportion to how many positions it has, however large they are.
