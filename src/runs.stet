@@ -8,13 +8,15 @@
 
 import ./bits { RangeSet, Ranks }
 
+part terms/runs, proofs/runs
+
 pub type Percent = Int where 0 <= it <= 100
 
 // It's small enough to share a slot's eight bytes with a lone u32. A run whose numbers don't fit
 // has a record.
 pub type Run = short(start: u32, size: u8, capacity: u8) | recorded(id: u32)
 
-type Extent { start: Size, size: Size, capacity: Size }
+pub data Extent { start: Size, size: Size, capacity: Size }
 
 fn Extent.end(self) -> Size { @start + @capacity }
 
@@ -25,7 +27,7 @@ pub type Runs<V: Plain> {
   last_end: Size = 0,  // Where the last run ends.
   records: List<Extent> = [],
   free_ids: List<u32> = [],
-  max_waste_percent: Percent,
+  pub readonly max_waste_percent: Percent,
   pub readonly compactions: Size = 0,
   peak: Size = 0,  // The most cells that a compaction has met since memory was last freed.
 }
@@ -38,7 +40,11 @@ fn capacity_for(size: Size) -> Int {
   size + size / 2
 }
 
-pub fn Runs.new(max_waste_percent: Percent) -> Runs<V> { Runs { max_waste_percent } }
+pub fn Runs.new(max_waste_percent: Percent) -> Runs<V> {
+  claim result.is_valid() and every cell: Int { not result.owns(cell) }
+
+  Runs { max_waste_percent }
+}
 
 pub fn Runs.set_max_waste_percent(edit self, percent: Percent) { @max_waste_percent = percent }
 
@@ -47,6 +53,7 @@ pub fn Runs.wasted(self) -> Size { @cells.size - @reserved }
 
 pub inline fn Runs.values(self, run: Run) -> [V] {
   from self
+  claim identical(result, @list(run))
 
   extent = @extent(run)
   @cells[extent.start..extent.start + extent.size]
@@ -54,6 +61,13 @@ pub inline fn Runs.values(self, run: Run) -> [V] {
 
 // Starts a run after all the others.
 pub fn Runs.open(edit self, first: V, rest: [V]) -> Run {
+  claim if (old self).is_valid() {
+    @replaces(old self, no_run, result)
+      and @holds(result)
+      and @is_half_full(result)
+      and identical(@list(result), [first] + rest)
+  }
+
   size = 1 + rest.size
   extent = Extent { start: @last_end, size, capacity: capacity_for(size) }
   @own(extent.start, extent.end(), first)
@@ -64,6 +78,16 @@ pub fn Runs.open(edit self, first: V, rest: [V]) -> Run {
 
 // Adds a value if the run has spare room, and otherwise returns false.
 pub inline fn Runs.push_if_room(edit self, edit run: Run, value: V) -> Bool {
+  claim if result and (old self).is_valid() and (old self).holds(old run) {
+    @replaces(old self, old run, run)
+      and @holds(run)
+      and identical(@list(run), (old self).list(old run) + [value])
+  }
+
+  claim @place(run).start == (old self).place(old run).start
+  claim @place(run).capacity == (old self).place(old run).capacity
+  claim result or (identical(self, old self) and run == old run)
+
   match edit run {
     :short(start, size, capacity) => {
       if size >= capacity { return false }
@@ -82,6 +106,15 @@ pub inline fn Runs.push_if_room(edit self, edit run: Run, value: V) -> Bool {
 }
 
 pub fn Runs.extend(edit self, edit run: Run, values: [V]) {
+  spec was_held = (old self).is_valid() and (old self).holds(old run)
+
+  claim if was_held { @replaces(old self, old run, run) and @holds(run) }
+  claim if was_held { identical(@list(run), (old self).list(old run) + values) }
+  claim if was_held and (old self).is_half_full(old run) { @is_half_full(run) }
+  claim if was_held and (old self).has_room(old run, values.size) {
+    @place(run).start == (old self).place(old run).start
+  }
+
   var extent = @extent(run)
   size = extent.size + values.size
   if size > extent.capacity { @make_room(edit extent, size) }
@@ -93,7 +126,13 @@ pub fn Runs.extend(edit self, edit run: Run, values: [V]) {
 // Removes a value by moving the shorter side of the run over it, so either end takes constant time.
 // Follow it with `trim` or `close`.
 pub fn Runs.remove_at(edit self, edit run: Run, index: Int) {
+  spec was_held = (old self).is_valid() and (old self).holds(old run)
+
   require 0 <= index < @values(run).size
+  claim if was_held { @replaces(old self, old run, run) and @holds(run) }
+  claim if was_held {
+    identical(@list(run), (old self).list(old run).without(index))
+  }
 
   var extent = @extent(run)
   after = extent.size - 1 - index
@@ -112,22 +151,46 @@ pub fn Runs.remove_at(edit self, edit run: Run, index: Int) {
 
 // Returns how many values it removed. Follow it with `trim` or `close`.
 pub fn Runs.retain(edit self, edit run: Run, keep: fn(V) -> Bool) -> Size {
+  spec was_held = (old self).is_valid() and (old self).holds(old run)
+  spec all = (old self).list(old run)
+
+  claim if was_held { @replaces(old self, old run, run) and @holds(run) }
+  claim if was_held { result == all.size - @list(run).size }
+  claim if was_held { identical(@list(run), all.filter(keep)) }
+
   extent = @extent(run)
-  edit values = @cells[extent.start..extent.start + extent.size]
+  kept = move_to_front(edit @cells[extent.start..extent.start + extent.size], keep)
+  @update(edit run, Extent { ..extent, size: kept })
+  extent.size - kept
+}
+
+// Returns how many values passed the test.
+inline fn move_to_front<V: Plain>(edit values: [V], keep: fn(V) -> Bool) -> Size {
+  claim result <= values.size
+  claim identical(values[..result], (old values).filter(keep))
+
   var kept = 0
   for index in 0..values.size {
+    invariant 0 <= kept <= index and identical(values[index..], (old values)[index..])
+    invariant identical(values[..kept], (old values)[..index].filter(keep))
+
     value = values[index]
     values[kept] = value
     kept += Int(keep(value))
   }
 
-  @update(edit run, Extent { ..extent, size: kept })
-  extent.size - kept
+  kept
 }
 
 // Gives up some of a run's spare room, if it's less than half full. An empty run is closed instead.
 pub fn Runs.trim(edit self, edit run: Run) {
   require not @values(run).is_empty()
+  claim if (old self).is_valid() and (old self).holds(old run) {
+    @replaces(old self, old run, run)
+      and @holds(run)
+      and @is_half_full(run)
+      and identical(@list(run), (old self).list(old run))
+  }
 
   extent = @extent(run)
   if extent.capacity <= 2 * extent.size { return }
@@ -138,6 +201,8 @@ pub fn Runs.trim(edit self, edit run: Run) {
 
 // Abandons a run's cells, and frees its record.
 pub fn Runs.close(edit self, run: Run) {
+  claim if (old self).is_valid() and (old self).holds(run) { @replaces(old self, run, no_run) }
+
   extent = @extent(run)
   @abandon(extent.start, extent.end())
   if run is :recorded(id) { @free_ids.push(id) }
@@ -183,12 +248,30 @@ pub fn Runs.renew(edit self, edit run: Run, before: OldRecords) {
 }
 
 pub fn Runs.clear(edit self) {
+  claim @is_valid() and every cell: Int { not @owns(cell) }
+
   self = Runs { max_waste_percent: @max_waste_percent, compactions: @compactions }
 }
 
 // Grows a run in place if `size` values fit before the next run, and otherwise moves it to just
 // after the last one. The last run always has room, since the array grows with it.
 fn Runs.make_room(edit self, edit extent: Extent, size: Size) {
+  spec was_held =
+    (old self).counts_cells() and (old self).owns_all(old extent) and size > old extent.capacity
+
+  claim if was_held { @counts_cells() and @owns_all(extent) }
+  claim if was_held { @replaces_cells(old self, old extent, extent) }
+  claim if was_held {
+    identical(@values_in(extent), (old self).values_in(old extent))
+  }
+
+  claim extent.size == old extent.size and size <= extent.capacity <= 2 * size
+  claim if was_held and every cell in (old extent).limit()..old extent.start + size {
+    not (old self).owns(cell)
+  } {
+    extent.start == old extent.start
+  }
+
   before = extent
   filler = @cells[before.start]
   wanted_end = before.start + capacity_for(size)
@@ -237,20 +320,51 @@ fn Runs.free_spare_cells(edit self) {
 
 // Gives free cells to a run, and adds any that are past the array's end. `filler` is never read.
 inline fn Runs.own(edit self, start: Size, end: Size, filler: V) {
+  spec were_free = (old self).counts_cells()
+    and start < end
+    and every cell in start..end { not (old self).owns(cell) }
+
+  claim if were_free { @counts_cells() }
+  claim every cell: Int {
+    @owns(cell) == ((old self).owns(cell) or start <= cell < end)
+  }
+
+  claim @cells.size == max(old @cells.size, end)
+    and identical(@cells[..old @cells.size], old @cells)
+
   @cells.grow_to(end, filler)
   @owned.grow_to(end)
   @owned.add(start, end)
   @reserved += end - start
   @last_end = max(@last_end, end)
+  proof if were_free {
+    bits.rank_over_absent(old @owned, old @cells.size, @cells.size)
+    bits.rank_with_range(old @owned, @owned, start, end, @cells.size)
+  }
 }
 
 inline fn Runs.abandon(edit self, start: Size, end: Size) {
+  spec were_owned = (old self).counts_cells()
+    and start < end
+    and every cell in start..end { (old self).owns(cell) }
+
+  claim if were_owned { @counts_cells() }
+  claim every cell: Int {
+    @owns(cell) == ((old self).owns(cell) and not (start <= cell < end))
+  }
+
   @owned.remove(start, end)
   @reserved -= end - start
   if end == @last_end { @last_end = @owned.end(limit: start) }
+  proof if were_owned {
+    prove (old self).owns(end - 1)
+    bits.rank_with_range(@owned, old @owned, start, end, @cells.size)
+  }
 }
 
 inline fn Runs.extent(self, run: Run) -> Extent {
+  claim result == @place(run)
+
   match run {
     :short(start, size, capacity) => Extent { start, size, capacity }
     :recorded(id) => @records[id]
@@ -259,10 +373,20 @@ inline fn Runs.extent(self, run: Run) -> Extent {
 
 // A run that has a record keeps it.
 inline fn Runs.update(edit self, edit run: Run, extent: Extent) {
+  claim @place(run) == extent
+  claim if (old self).lists_free_ids() and (old self).knows(old run) {
+    @lists_free_ids() and @knows(run) and @keeps_other_records(old self, old run)
+  }
+
   if run is :recorded(id) { @records[id] = extent } else { run = @run_for(extent) }
 }
 
 inline fn Runs.run_for(edit self, extent: Extent) -> Run {
+  claim @place(result) == extent
+  claim if (old self).lists_free_ids() {
+    @lists_free_ids() and @knows(result) and @keeps_other_records(old self, no_run)
+  }
+
   if u32.of(extent.start) is some(start) and u8.of(extent.capacity) is some(capacity) {
     return :short(start, u8(extent.size), capacity)
   }
@@ -271,6 +395,11 @@ inline fn Runs.run_for(edit self, extent: Extent) -> Run {
 }
 
 fn Runs.add_record(edit self, extent: Extent) -> u32 {
+  claim @records.get(result) == extent
+  claim if (old self).lists_free_ids() {
+    @lists_free_ids() and @is_in_use(result) and @keeps_other_records(old self, no_run)
+  }
+
   if @free_ids.pop() is some(id) {
     @records[id] = extent
     return id
