@@ -209,7 +209,8 @@ pub fn Runs.close(edit self, run: Run) {
 }
 
 // Where the cells went in a compaction.
-pub type Moves { ranks: Ranks }
+pub type Moves { ranks: Ranks, owned: ProofOnly<RangeSet> }
+  claim @ranks.are_of(@owned)
 
 // Returns none if it didn't compact.
 pub inline fn Runs.compact_if_due(edit self) -> Moves? {
@@ -220,10 +221,20 @@ pub inline fn Runs.compact_if_due(edit self) -> Moves? {
     result is not none and @compactions == old @compactions + 1
   }
 
+  claim if (old self).is_valid() and result is some(moves) { @is_compacted_from(old self, moves) }
+
   if @wasted() * 100 > @cells.size * @max_waste_percent { @compact() } else { none }
 }
 
 pub inline fn Runs.follow(edit self, edit run: Run, moves: Moves) {
+  claim @place(run) == moves.moved((old self).place(old run))
+  claim record_id(run) == record_id(old run)
+  claim @has_cells_of(old self) and @is_valid() == (old self).is_valid()
+  claim every other: Run { @knows(other) == (old self).knows(other) }
+  claim every other: Run {
+    share_a_record(other, run) or @place(other) == (old self).place(other)
+  }
+
   match edit run {
     :short(start, _, _) => start = u32(moves.ranks.count_before(start))
     :recorded(id) => @records[id].start = moves.ranks.count_before(@records[id].start)
@@ -236,6 +247,9 @@ pub type OldRecords { records: List<Extent> }
 // Frees the records and the array's unused allocation. No run changes its cells, but each has to be
 // passed to `renew`, which gives it a new record if it needs one.
 pub fn Runs.shrink_to_fit(edit self) -> OldRecords {
+  claim @has_cells_of(old self) and (@is_valid() or not (old self).is_valid())
+  claim every run: Run { result.place(run) == (old self).place(run) }
+
   before = OldRecords { records: @records.take() }
   @records.reserve_exact(before.records.size - @free_ids.size)
   @free_ids = []
@@ -244,6 +258,14 @@ pub fn Runs.shrink_to_fit(edit self) -> OldRecords {
 }
 
 pub fn Runs.renew(edit self, edit run: Run, before: OldRecords) {
+  claim @has_cells_of(old self) and @place(run) == before.place(old run)
+  claim if (old self).is_valid() { @is_valid() and @knows(run) }
+  claim every other: Run {
+    if (old self).is_valid() and (old self).knows(other) {
+      @knows(other) and @place(other) == (old self).place(other)
+    }
+  }
+
   if run is :recorded(id) { run = @run_for(before.records[id]) }
 }
 
@@ -292,24 +314,54 @@ fn Runs.make_room(edit self, edit extent: Extent, size: Size) {
 // Slides the runs together. They keep their spare room, or else each one's next value would
 // relocate it, and soon bring on another compaction.
 fn Runs.compact(edit self) -> Moves {
-  var from = @owned.first_present(0, @last_end), end = 0
-  while from < @last_end {
-    gap = @owned.first_absent(from, @last_end)
-    if from != end { @cells.copy_items(from, end, gap - from) }
-    end += gap - from
-    from = @owned.first_present(gap, @last_end)
-  }
+  spec was_valid = (old self).is_valid()
 
-  moves = Moves { ranks: @owned.ranks() }
+  claim if was_valid { @is_compacted_from(old self, result) }
+  claim @compactions == old @compactions + 1
+
+  end = slide_together(edit @cells, @owned, @last_end)
+  proof if was_valid { bits.rank_over_absent(@owned, @last_end, @cells.size) }
+  moves = Moves { ranks: @owned.ranks(), owned: proof_only(@owned) }
   @peak = max(@peak, @cells.size)
   @cells.truncate(end)
   @owned.reset(end)
   @last_end = end
   @compactions += 1
+  proof bits.rank_over_present(@owned, 0, end)
 
   // Freeing memory copies the array, so it waits until half can be freed.
   if end <= @peak / 2 { @free_spare_cells() }
   moves
+}
+
+// Moves the owned cells before `last_end` to the front, in order, and returns how many there are.
+inline fn slide_together<V: Plain>(edit cells: [V], owned: RangeSet, last_end: Size) -> Size {
+  spec has_bits = last_end <= owned.limit() and last_end <= old cells.size
+
+  claim if has_bits { result == owned.rank(last_end) }
+  claim if has_bits { have_slid(old cells, cells, owned, last_end) }
+
+  var from = owned.first_present(0, last_end), end = 0
+  proof bits.rank_over_absent(owned, 0, from)
+  while from < last_end {
+    invariant 0 <= end <= from <= last_end
+    invariant every cell in from..cells.size { identical(cells[cell], (old cells)[cell]) }
+    invariant if has_bits {
+      end == owned.rank(from) and have_slid(old cells, cells, owned, from)
+    }
+
+    spec start = from
+    spec earlier = cells
+    gap = owned.first_absent(from, last_end)
+    if from != end { cells.copy_items(from, end, gap - from) }
+    end += gap - from
+    from = owned.first_present(gap, last_end)
+    proof if has_bits {
+      one_more_stretch(old cells, earlier, cells, owned, start, gap, from)
+    }
+  }
+
+  end
 }
 
 fn Runs.free_spare_cells(edit self) {

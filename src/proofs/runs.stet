@@ -24,3 +24,69 @@ pub proof fn other_run_is_kept<V: Plain>(
     before.owns(cell) and identical(after.cells[cell], before.cells[cell])
   }
 }
+
+// The owned cells from `start` to `gap` have been copied down, and the next owned one is `next`.
+proof fn one_more_stretch<V: Exact>(
+  first: [V],
+  before: [V],
+  after: [V],
+  owned: RangeSet,
+  start: Int,
+  gap: Int,
+  next: Int,
+) {
+  spec to = owned.rank(start)
+
+  require 0 <= start <= gap <= next <= first.size,
+    before.size == first.size,
+    after.size == first.size
+  require every cell in start..gap { owned.has(cell) }
+  require every cell in gap..next { not owned.has(cell) }
+  require have_slid(first, before, owned, start), identical(after[..to], before[..to])
+  require identical(after[to..to + gap - start], first[start..gap])
+
+  claim owned.rank(next) == to + gap - start and have_slid(first, after, owned, next)
+
+  bits.rank_over_present(owned, start, gap)
+  bits.rank_over_absent(owned, gap, next)
+  prove every cell in start..gap { owned.rank(cell) == to + cell - start } by {
+    bits.rank_over_present(owned, start, cell)
+  }
+}
+
+pub proof fn moved_run_is_kept<V: Plain>(
+  before: Runs<V>,
+  after: Runs<V>,
+  moves: Moves,
+  extent: Extent,
+) {
+  require before.is_valid(), after.is_compacted_from(before, moves), before.owns_all(extent)
+  claim after.owns_all(moves.moved(extent))
+  claim identical(after.values_in(moves.moved(extent)), before.values_in(extent))
+
+  to = moves.moved(extent).start
+  bits.rank_over_present(before.owned, extent.start, extent.limit())
+  bits.rank_only_grows(before.owned, extent.limit(), before.cells.size)
+  prove every index in 0..extent.size {
+    identical(after.cells[to + index], before.cells[extent.start + index])
+  } by {
+    bits.rank_over_present(before.owned, extent.start, extent.start + index)
+    prove before.owns(extent.start + index)
+  }
+}
+
+pub proof fn moved_runs_stay_apart<V: Plain>(
+  before: Runs<V>,
+  after: Runs<V>,
+  moves: Moves,
+  one: Extent,
+  other: Extent,
+) {
+  require after.is_compacted_from(before, moves)
+  require before.owns_all(one), before.owns_all(other), one.is_apart_from(other)
+  claim moves.moved(one).is_apart_from(moves.moved(other))
+
+  (left, right) = if one.start < other.start { (one, other) } else { (other, one) }
+  bits.rank_over_present(before.owned, left.start, left.limit())
+  bits.rank_only_grows(before.owned, left.limit(), right.start)
+}

@@ -28,10 +28,13 @@ spec fn Runs.lists_free_ids(self) -> Bool {
 }
 
 // Where a run is.
-pub spec fn Runs.place(self, run: Run) -> Extent {
+pub spec fn Runs.place(self, run: Run) -> Extent { place_by(@records, run) }
+pub spec fn OldRecords.place(self, run: Run) -> Extent { place_by(@records, run) }
+
+spec fn place_by(records: [Extent], run: Run) -> Extent {
   match run {
     :short(start, size, capacity) => Extent { start, size, capacity }
-    :recorded(id) => @records.get(id) else Extent { start: 0, size: 0, capacity: 0 }
+    :recorded(id) => records.get(id) else Extent { start: 0, size: 0, capacity: 0 }
   }
 }
 
@@ -89,6 +92,43 @@ spec fn Runs.keeps_other_records(self, before: Runs<V>, was: Run) -> Bool {
   every id: u32 {
     if before.is_in_use(id) and was != :recorded(id) {
       @is_in_use(id) and @records[id] == before.records[id]
+    }
+  }
+}
+
+pub spec fn record_id(run: Run) -> u32? {
+  if run is :recorded(id) { id } else { none }
+}
+
+pub spec fn share_a_record(one: Run, other: Run) -> Bool {
+  record_id(one) is not none and record_id(one) == record_id(other)
+}
+
+// Nothing but the records has changed.
+pub spec fn Runs.has_cells_of(self, before: Runs<V>) -> Bool {
+  identical(self, Runs { ..before, records: @records, free_ids: @free_ids, peak: @peak })
+}
+
+pub spec fn Moves.moved(self, extent: Extent) -> Extent {
+  Extent { ..extent, start: @owned.rank(extent.start) }
+}
+
+// The array has just the cells that were owned, in the same order, and `moves` says where they are.
+pub spec fn Runs.is_compacted_from(self, before: Runs<V>, moves: Moves) -> Bool {
+  @is_valid()
+    and identical(moves.owned, before.owned)
+    and @cells.size == before.reserved
+    and @reserved == before.reserved
+    and (every cell in 0..@cells.size { @owns(cell) })
+    and have_slid(before.cells, @cells, before.owned, before.last_end)
+}
+
+// Each owned cell before `end` has moved down by as many cells as were free before it.
+spec fn have_slid<V: Exact>(before: [V], after: [V], owned: RangeSet, end: Int) -> Bool {
+  every cell in 0..end {
+    if owned.has(cell) {
+      owned.rank(cell) < owned.rank(end)
+        and identical(after.get(owned.rank(cell)), before.get(cell))
     }
   }
 }
