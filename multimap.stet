@@ -155,8 +155,7 @@ pub fn MultiMap.reserve(edit self, more_keys: Size) { @slots.reserve(more_keys) 
 // to the threshold.
 pub fn MultiMap.shrink_to_fit(edit self) {
   @slots.shrink_to_fit()
-  before = @runs.shrink_to_fit()
-  @edit_runs((edit runs, edit run) => runs.renew(edit run, before))
+  @renew_runs()
 }
 
 fn MultiMap.extend_at(edit self, at: Int, values: [V]) {
@@ -212,14 +211,26 @@ inline fn MultiMap.compact_if_due(edit self) {
 }
 
 fn MultiMap.follow(edit self, moves: Moves) {
-  @edit_runs((edit runs, edit run) => runs.follow(edit run, moves))
+  var sweep = @slots.marked.sweep()
+  while @slots.marked.next(edit sweep) is some(at) {
+    if @slots.is_filled(at) and edit @slots.payload(at) is :run(run) {
+      @runs.follow(edit run, moves)
+    } else {
+      @slots.unmark(at, sweep)
+    }
+  }
 }
 
-inline fn MultiMap.edit_runs(edit self, change: fn(edit Runs<V>, edit Run)) {
-  @slots.edit_marked((edit values) => {
-    if edit values is :run(run) { change(edit @runs, edit run) }
-    values is :run(_)
-  })
+fn MultiMap.renew_runs(edit self) {
+  records = @runs.shrink_to_fit()
+  var sweep = @slots.marked.sweep()
+  while @slots.marked.next(edit sweep) is some(at) {
+    if @slots.is_filled(at) and edit @slots.payload(at) is :run(run) {
+      @runs.renew(edit run, records)
+    } else {
+      @slots.unmark(at, sweep)
+    }
+  }
 }
 
 inline fn MultiMap.find(self, key: K.Lookup) -> Int? { @slots.find(key, @slots.probe(key)) }

@@ -212,43 +212,160 @@ inline fn with_bits(word: u64, mask: u64, is_set: Bool) -> u64 {
 pub type SparseSet {
   first: u64 = 0,  // It stands in for the first word, so that a small set allocates nothing.
   words: List<u64> = [],
-  used: List<Int> = [],  // The indexes of the words that aren't 0.
+  used: List<Size> = [],  // The indexes of the words that aren't 0.
+}
+  claim every index in @used { 0 < index < @words.size and @words[index] != 0 }
+  claim every index in 1..@words.size { @words[index] == 0 or @used.has(index) }
+  claim @used.all_distinct(index => index)
+
+pub spec fn SparseSet.includes(self, position: Int) -> Bool {
+  opaque
+
+  position >= 0 and has_bit(@word(position / 64), position % 64)
+}
+
+spec fn SparseSet.word(self, index: Int) -> u64 {
+  if index == 0 { @first } else { @words.get(index) else 0 }
 }
 
 pub fn SparseSet.new() -> SparseSet { SparseSet {} }
 
 pub inline fn SparseSet.add(edit self, position: Size) {
+  claim every at: Int { @includes(at) == ((old self).includes(at) or at == position) }
+
   index = position / 64
-  bit = u64(1) << (position % 64)
   if index == 0 {
-    @first |= bit
+    @first = with_bit(@first, position % 64, true)
     return
   }
 
   @words.grow_to(index + 1, 0)
   if @words[index] == 0 { @used.push(index) }
-  @words[index] |= bit
+  @words[index] = with_bit(@words[index], position % 64, true)
 }
 
 pub inline fn SparseSet.has(self, position: Size) -> Bool {
+  claim result == @includes(position)
+
   word = if position < 64 { @first } else { @words.get(position / 64) else return false }
   (word >> (position % 64)) & 1 != 0
 }
 
-// Removes the positions for which `keep` returns false.
-pub inline fn SparseSet.retain(edit self, keep: fn(Int) -> Bool) {
-  retain_bits(edit @first, keep)
-  @used.retain(index => {
-    retain_bits(edit @words[index], bit => keep(index * 64 + bit))
-    @words[index] != 0
-  })
+// How far a visit to a SparseSet's positions has got. `left` has the bits still to come from the
+// word at `index`. After those come the first `words_left` of the set's used words, last first.
+pub type Sweep { index: Size, left: u64, words_left: Size }
+
+pub spec fn Sweep.is_of(self, set: SparseSet) -> Bool {
+  @words_left <= set.used.size
+    and not set.used[..@words_left].has(@index)
+    and (@left == 0 or @is_in_used_word(set))
+    and every bit in 0..64 { not has_bit(@left, bit) or has_bit(set.word(@index), bit) }
 }
 
-inline fn retain_bits(edit word: u64, keep: fn(Int) -> Bool) {
-  var left = copy word
-  while left != 0 {
-    bit = left.trailing_zeros()
-    if not keep(bit) { word ^= u64(1) << bit }
-    left &= left - 1
+spec fn Sweep.is_in_used_word(self, set: SparseSet) -> Bool {
+  @index == 0 or set.used.get(@words_left) == @index
+}
+
+pub spec fn Sweep.will_visit(self, set: SparseSet, position: Int) -> Bool {
+  opaque
+
+  set.includes(position)
+    and if position / 64 == @index {
+      has_bit(@left, position % 64)
+    } else {
+      any turn in 0..@words_left { set.used.get(turn) is some(index) and index == position / 64 }
+    }
+}
+
+pub spec fn Sweep.is_at(self, set: SparseSet, position: Int) -> Bool {
+  @is_of(set)
+    and @is_in_used_word(set)
+    and position / 64 == @index
+    and not @will_visit(set, position)
+}
+
+pub inline fn SparseSet.sweep(self) -> Sweep {
+  claim result.is_of(self) and every at: Int { result.will_visit(self, at) == @includes(at) }
+
+  Sweep { index: 0, left: @first, words_left: @used.size }
+}
+
+// A sweep returns each position once.
+pub inline fn SparseSet.next(self, edit sweep: Sweep) -> Size? {
+  spec was_ours = (old sweep).is_of(self)
+
+  claim if was_ours and result is some(at) {
+    (old sweep).will_visit(self, at) and sweep.is_at(self, at)
   }
+
+  claim every at: Int {
+    if was_ours and result != at {
+      sweep.will_visit(self, at) == (old sweep).will_visit(self, at)
+    }
+  }
+
+  claim if result is none {
+    every at: Int { not sweep.will_visit(self, at) }
+  }
+
+  if sweep.left == 0 {
+    proof zero_has_no_bits()
+    if sweep.words_left == 0 { return none }
+    index = @used[sweep.words_left - 1]
+    sweep = Sweep { index, left: @words[index], words_left: sweep.words_left - 1 }
+  }
+
+  prove if was_ours { sweep.is_of(self) }
+  prove every at: Int {
+    if was_ours {
+      sweep.will_visit(self, at) == (old sweep).will_visit(self, at)
+    }
+  }
+
+  sweep.index * 64 + take_lowest(edit sweep.left)
+}
+
+// Removes the position that the sweep has just returned.
+pub fn SparseSet.remove(edit self, position: Size, sweep: Sweep) {
+  spec is_there = sweep.is_at(old self, position)
+
+  claim every at: Int {
+    @includes(at) == ((old self).includes(at) and at != position)
+  }
+
+  claim if is_there { sweep.is_of(self) }
+  claim every at: Int {
+    if is_there { sweep.will_visit(self, at) == sweep.will_visit(old self, at) }
+  }
+
+  index = position / 64
+  if index == 0 {
+    @first = with_bit(@first, position % 64, false)
+    return
+  }
+
+  if @used[sweep.words_left] != index { panic("a sweep only removes the position that it's at") }
+  @words[index] = with_bit(@words[index], position % 64, false)
+  if @words[index] == 0 { @used.swap_remove(sweep.words_left) }
+}
+
+inline fn with_bit(word: u64, changed: Bit, is_set: Bool) -> u64 {
+  claim if is_set { result != 0 }
+  claim every bit in 0..64 {
+    has_bit(result, bit) == if bit == changed { is_set } else { has_bit(word, bit) }
+  }
+
+  with_bits(word, u64(1) << changed, is_set)
+}
+
+// Clears the lowest bit that's set, and says which it was.
+pub inline fn take_lowest(edit word: u64) -> Size {
+  claim if old word != 0 { has_bit(old word, result) }
+  claim every bit in 0..64 {
+    has_bit(word, bit) == (has_bit(old word, bit) and bit != result)
+  }
+
+  lowest = word.trailing_zeros()
+  word &= word -% 1
+  lowest
 }

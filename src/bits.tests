@@ -43,11 +43,11 @@ test "a sparse set visits each position once, until it's dropped" (rounds: List<
       model.add(position)
     }
 
-    var seen = List<Int>()
-    set.retain(position => {
+    var seen = List<Int>(), sweep = set.sweep()
+    while set.next(edit sweep) is some(position) {
       seen.push(position)
-      position % 3 != round % 3
-    })
+      if position % 3 == round % 3 { set.remove(position, sweep) }
+    }
 
     expect seen.sorted() == model.keys().sorted()
     model.retain(position => position % 3 != round % 3)

@@ -7,7 +7,7 @@
 import splitmix
 
 import ../hashing { TableKey }
-import ./bits { SparseSet }
+import ./bits { SparseSet, Sweep }
 import ./group { Group, deleted, empty, lane_count, tag_of }
 
 // Keys and deleted slots number at most four for every five homes, so searches are short.
@@ -32,7 +32,7 @@ pub type Slots<K: TableKey, P: Plain> {
   pub readonly capacity: Size = 0,  // How many keys the table can hold without growing.
   pub readonly size: Size = 0,
   room: Size = 0,  // How many more of the empty slots may be filled.
-  marked: SparseSet = SparseSet.new(),
+  pub readonly marked: SparseSet = SparseSet.new(),
   seed: u64,
 }
 
@@ -67,6 +67,7 @@ pub inline fn Slots.find(self, key: K.Lookup, probe: Probe<K>) -> Int? {
   none
 }
 
+pub inline fn Slots.is_filled(self, at: Int) -> Bool { @slots[at] is not none }
 pub inline fn Slots.key(self, at: Int) -> read K { @slot(at).key }
 pub inline fn Slots.payload(self, at: Int) -> edit P { @slot(at).payload }
 
@@ -114,14 +115,10 @@ pub fn Slots.shrink_to_fit(edit self) {
   @controls.shrink_to_fit()
 }
 
-// Has `edit_marked` visit this key's payload.
+// Adds a key's position to `marked`. The mark moves with the key, and can outlast it.
 pub inline fn Slots.mark(edit self, at: Int) { @marked.add(at) }
 
-// Visits each marked payload once, and unmarks it if `change` returns false. A mark can outlast its
-// key, so it may visit some others too.
-pub inline fn Slots.edit_marked(edit self, change: fn(edit P) -> Bool) {
-  @marked.retain(at => edit @slots[at] is some(slot) and change(edit slot.payload))
-}
+pub inline fn Slots.unmark(edit self, at: Int, sweep: Sweep) { @marked.remove(at, sweep) }
 
 pub fn Slots.clear(edit self) { self = Slots.new(@seed) }
 

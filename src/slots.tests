@@ -148,12 +148,8 @@ test "a mark stays with its key as the table is rebuilt" {
 
   for key in 500..1000 { slots.remove(try slots.position(key)) }
   slots.shrink_to_fit()
-  var seen = List<Int>()
-  slots.edit_marked((edit payload) => {
-    seen.push(payload)
-    true
-  })
-
+  var seen = List<Int>(), sweep = slots.marked.sweep()
+  while slots.marked.next(edit sweep) is some(at) { seen.push(slots.payload(at)) }
   expect seen.sorted() == List.filled_by(72, n => 7 * n)
 }
 
