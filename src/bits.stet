@@ -369,3 +369,17 @@ pub inline fn take_lowest(edit word: u64) -> Size {
   word &= word -% 1
   lowest
 }
+
+// Clears the highest bit that's set, and says which it was.
+pub inline fn take_highest(edit word: u64) -> Size {
+  require word != 0
+  claim has_bit(old word, result)
+  claim every bit in 0..64 { bit <= result or not has_bit(old word, bit) }
+  claim every bit in 0..64 {
+    has_bit(word, bit) == (has_bit(old word, bit) and bit != result)
+  }
+
+  highest = word.bit_width() - 1
+  word ^= u64(1) << highest
+  highest
+}

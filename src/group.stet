@@ -60,15 +60,37 @@ pub inline fn Group.occupied(self) -> Lanes {
   Lanes { bits: masks.bitmask_x16(lane => @bytes[lane] >= 0x80) }
 }
 
-pub fn Lanes.is_empty(self) -> Bool { @bits == 0 }
+pub fn Lanes.is_empty(self) -> Bool {
+  claim result == every lane in 0..16 { not @includes(lane) }
+
+  @bits == 0
+}
 
 pub inline fn Lanes.first(self) -> Lane {
   require not @is_empty()
+  claim @includes(result) and every lane in 0..16 { lane >= result or not @includes(lane) }
 
   @bits.trailing_zeros()
 }
 
-pub inline fn Lanes.without_first(self) -> Lanes { Lanes { bits: @bits & (@bits -% 1) } }
+pub inline fn Lanes.without_first(self) -> Lanes {
+  claim every lane in 0..16 {
+    result.includes(lane) == (@includes(lane) and lane != @bits.trailing_zeros())
+  }
+
+  Lanes { bits: @bits & (@bits -% 1) }
+}
+
+// Sets a bit of `word` for each of the lanes, counting from bit `first`.
+pub inline fn Lanes.added_to(self, word: u64, first: Int) -> u64 {
+  require 0 <= first <= 64 - lane_count
+  claim every bit in 0..64 {
+    has_bit(result, bit)
+      == (has_bit(word, bit) or (first <= bit < first + 16 and @includes(bit - first)))
+  }
+
+  word | (@bits <<% first)
+}
 
 // How many lanes come before the first of these, or after the last. Both are 16 if there are none.
 pub fn Lanes.count_before(self) -> Int { u16(@bits).trailing_zeros() }

@@ -8,7 +8,10 @@ import splitmix
 
 import ../hashing { TableKey }
 import ./bits { SparseSet, Sweep }
+import ./digests
 import ./group { Group, deleted, empty, lane_count, tag_of }
+
+part terms/slots, proofs/slots
 
 // Keys and deleted slots number at most four for every five homes, so searches are short.
 const keys_per_spare_home = 4
@@ -36,9 +39,15 @@ pub type Slots<K: TableKey, P: Plain> {
   seed: u64,
 }
 
-pub fn Slots.new(seed: u64) -> Slots<K, P> { Slots { seed } }
+pub fn Slots.new(seed: u64) -> Slots<K, P> {
+  claim result.is_valid() and every key: K { result.place_of(key) is none }
+
+  Slots { seed }
+}
 
 pub inline fn Slots.probe(self, key: K.Lookup) -> Probe<K> {
+  claim if is_sound_key<K>() { @is_probe_for(K.from_lookup(key), result) }
+
   digest = K.digest_of_text(K.text_to_digest(key), @seed)
   hash = K.hash_of_digest(digest, @seed) else spread(K.hash_lookup(key, @seed))
   Probe { digest, is_whole: K.is_whole_digest(digest), hash }
@@ -49,12 +58,29 @@ pub inline fn Slots.probe(self, key: K.Lookup) -> Probe<K> {
 // In a large table, the processor overlaps as many searches as it has room for their instructions.
 // So each one that's added here costs about 1% of a lookup, though the time goes on cache misses.
 pub inline fn Slots.find(self, key: K.Lookup, probe: Probe<K>) -> Int? {
+  spec is_sound = is_sound_key<K>() and @is_valid() and @is_probe_for(K.from_lookup(key), probe)
+  spec wanted = @place_of(K.from_lookup(key))
+
+  claim if is_sound { result == wanted }
+
   var start = @home(probe.hash)
   @slots.prefetch(start)
+  prove if is_sound and wanted is some(at) {
+    @slots[at] is some(slot)
+      and identical(slot.key, K.from_lookup(key))
+      and @is_found_at(slot, at, 0)
+  }
+
   while start <= @controls.size - lane_count {
+    invariant if is_sound and wanted is some(at) { @home(probe.hash) <= start <= at }
+
     controls = Group.at(@controls, start)
     var lanes = controls.matching(tag_of(probe.hash))
     while not lanes.is_empty() {
+      invariant if is_sound and wanted is some(place) and place < start + lane_count {
+        lanes.includes(place - start)
+      }
+
       at = start + lanes.first()
       if @slots[at] is some(slot) and slot.holds(key, probe) { return at }
       lanes = lanes.without_first()
@@ -73,20 +99,54 @@ pub inline fn Slots.payload(self, at: Int) -> edit P { @slot(at).payload }
 
 // Adds a key that `find` didn't find, and returns its position.
 pub inline fn Slots.insert(edit self, key: K.Lookup, probe: Probe<K>, payload: P) -> ignorable Int {
+  spec added = K.from_lookup(key)
+  spec is_new = (old self).is_valid()
+    and (old self).is_probe_for(added, probe)
+    and (old self).place_of(added) is none
+
+  claim if is_new { @is_valid() }
+  claim if is_new { @keeps_other_keys(old self, added) }
+  claim if is_new {
+    @place_of(added) == result and identical(@get(added), some(payload))
+  }
+
   @reserve(1)
   at = @vacancy(@home(probe.hash))
+  spec before = self
   @room -= Int(@controls[at] == empty)
   @controls[at] = tag_of(probe.hash)
   @slots[at] = Slot { digest: probe.digest, payload, key: K.from_lookup(key) }
   @size += 1
+  proof if is_new { slot_is_filled(before, self, at, 0) }
   at
 }
 
 // No other key moves, so the order of a walk stays the same.
 pub fn Slots.remove(edit self, at: Int) {
   require @slots[at] is not none
+  claim if (old self).is_valid() { @is_valid() }
+  claim if (old self).is_valid() and (old self).key_at(at) is some(key) {
+    @place_of(key) is none and @keeps_other_keys(old self, key)
+  }
 
-  // A search only goes past a group that has no empty slot, so such a group mustn't gain one.
+  can_be_empty = not @is_in_full_group(at)
+  @controls[at] = if can_be_empty { empty } else { deleted }
+  @room += Int(can_be_empty)
+  @slots[at] = none
+  @size -= 1
+  proof if (old self).is_valid() { slot_is_emptied(old self, self, at) }
+}
+
+// A search only goes past a group that has no empty slot, so such a group mustn't gain one.
+inline fn Slots.is_in_full_group(self, at: Int) -> Bool {
+  claim every home: Size {
+    every end: Size {
+      if home <= at <= end and end - home >= lane_count and has_no_gap(@controls, home, end) {
+        result
+      }
+    }
+  }
+
   after = Group.at(@controls, at).matching(empty).count_before()
   before = if at < lane_count {
     at
@@ -94,22 +154,25 @@ pub fn Slots.remove(edit self, at: Int) {
     Group.at(@controls, at - lane_count).matching(empty).count_after()
   }
 
-  can_be_empty = before + after < lane_count
-  @controls[at] = if can_be_empty { empty } else { deleted }
-  @room += Int(can_be_empty)
-  @slots[at] = none
-  @size -= 1
+  prove after >= lane_count or @controls[at + after] == empty
+  prove before >= lane_count or before == at or @controls[at - before - 1] == empty
+  before + after >= lane_count
 }
 
 // Makes sure that `more` keys can be inserted without a rebuild. A rebuild leaves room for half as
 // many keys again, so its cost is constant per key.
 pub inline fn Slots.reserve(edit self, more: Size) {
+  claim @room >= more
+  claim if (old self).is_valid() { @is_valid() and @keeps_keys(old self) }
+
   if more > @room {
     @rebuild(max(max(@capacity, min_capacity), @size + max(more, @size / 2)))
   }
 }
 
 pub fn Slots.shrink_to_fit(edit self) {
+  claim if (old self).is_valid() { @is_valid() and @keeps_keys(old self) }
+
   @rebuild(@size)
   @slots.shrink_to_fit()
   @controls.shrink_to_fit()
@@ -120,7 +183,12 @@ pub inline fn Slots.mark(edit self, at: Int) { @marked.add(at) }
 
 pub inline fn Slots.unmark(edit self, at: Int, sweep: Sweep) { @marked.remove(at, sweep) }
 
-pub fn Slots.clear(edit self) { self = Slots.new(@seed) }
+pub fn Slots.clear(edit self) {
+  claim @is_valid() and every key: K { @place_of(key) is none }
+  claim @seed == old @seed
+
+  self = Slots.new(@seed)
+}
 
 // How far a visit to all the keys has got. `left` has a bit for each of the block's remaining keys.
 pub data Walk { step: Size = 0, block_start: Size = 0, left: u64 = 0 }
@@ -155,19 +223,39 @@ fn reverse_low_bits(n: Size, bits: Int) -> Int { Int(u64(n).reverse_bits() >> (6
 
 // A bit for each slot from `start` that holds a key. `end` is the end of a group or of the table.
 inline fn Slots.keys_between(self, start: Int, end: Int) -> u64 {
-  var bits: u64 = 0
-  for at in start..end by lane_count {
-    bits |= Group.at(@controls, at).occupied().bits << (at - start)
+  claim every bit in 0..64 {
+    has_bit(result, bit) == (start + bit / 16 * 16 < end and @has_tag(start + bit))
   }
 
-  bits
+  var keys: u64 = 0, at = start
+  while at < end {
+    invariant at >= start and (at - start) % 16 == 0 and (at == start or at - 16 < end)
+    invariant every bit in 0..64 {
+      has_bit(keys, bit) == (start + bit < at and @has_tag(start + bit))
+    }
+
+    keys = Group.at(@controls, at).occupied().added_to(keys, at - start)
+    at += lane_count
+  }
+
+  keys
 }
 
 inline fn Slot.holds(self, key: K.Lookup, probe: Probe<K>) -> Bool {
+  claim every seed: u64 {
+    if is_sound_key<K>()
+        and identical(@digest, digest_of(@key, seed))
+        and probe.is_for(K.from_lookup(key), seed) {
+      result == (@key == K.from_lookup(key))
+    }
+  }
+
   @digest == probe.digest and (probe.is_whole or @key.matches(key))
 }
 
 inline fn Slot.hash(self, seed: u64) -> u64 {
+  claim if identical(@digest, digest_of(@key, seed)) { result == hash_of(@key, seed) }
+
   K.hash_of_digest(@digest, seed) else spread(@key.hash(seed))
 }
 
@@ -180,16 +268,32 @@ inline fn Slots.slot(self, at: Int) -> edit Slot<K, P> {
 inline fn spread(hash: u64) -> u64 { hash *% splitmix.increment }
 
 // Homes are in the same order in a table of any size, so a rebuild goes through memory in order.
-inline fn Slots.home(self, hash: u64) -> Int { Int(hash.mul_high(u64(@home_count))) }
+inline fn Slots.home(self, hash: u64) -> Int {
+  claim result == home_of(hash, @home_count)
+
+  Int(hash.mul_high(u64(@home_count)))
+}
 
 // The first slot from `home` up that has no key. It's added if all of them have one.
 inline fn Slots.vacancy(edit self, home: Int) -> Int {
+  claim home <= result < @controls.size and @controls[result] < 0x80
+  claim every at in home..result { @has_tag(at) }
+  claim @extends(old self)
+  claim every key: K { @place_of(key) == (old self).place_of(key) }
+  claim every from: Size {
+    if (old self).is_valid_from(from) { @is_valid_from(from) }
+  }
+
   var start = home
   loop {
+    invariant home <= start and identical(self, old self)
+    invariant every at in home..start { @has_tag(at) }
+
     vacant = Group.at(@controls, start).vacant()
     if not vacant.is_empty() {
       at = start + vacant.first()
       if at == @slots.size { @add_slot() }
+      proof slots_are_added(old self, self)
       return at
     }
 
@@ -205,7 +309,10 @@ fn Slots.add_slot(edit self) {
 // Moves each key to its home in a table for `capacity` keys, which has no deleted slots. It works
 // in place, so that growing doesn't need the memory for two tables.
 fn Slots.rebuild(edit self, capacity: Size) {
+  spec was_valid = (old self).is_valid()
+
   require capacity >= @size
+  claim if was_valid { @is_valid() and @keeps_keys(old self) }
 
   old_size = @slots.size
   @capacity = capacity
@@ -219,33 +326,115 @@ fn Slots.rebuild(edit self, capacity: Size) {
   for _ in old_size..@home_count { @slots.push(none) }  // `grow_to` would make a second list.
   @controls.grow_to(@home_count + lane_count, empty)
 
+  proof if was_valid { slots_are_added(old self, self) }
+
   // It goes from the top down. A key has to wait if its new home hasn't been cleared yet.
   var waiting = List<Moving<K, P>>()
   marked = replace(edit @marked, SparseSet.new())
   for block in reverse 0..old_size.ceil_div(64) {
+    spec unmoved = min(block * 64, old_size)
+
+    invariant if was_valid { @is_rebuilding(old self, unmoved, waiting) }
+    invariant if was_valid {
+      every at in 0..unmoved { @controls[at] == (old @controls)[at] }
+    }
+
+    invariant if was_valid and unmoved == old_size {
+      every at in old_size..@controls.size { @controls[at] == empty }
+    }
+
     start = block * 64
     end = min(start + 64, old_size)
     var left = @keys_between(start, end)
     @controls[start..end].fill(empty)
+    spec var cut = end
     while left != 0 {
-      lane = left.bit_width() - 1
-      left ^= u64(1) << lane
-      slot = @slots[start + lane].take() else panic("a slot with a tag holds a key")
-      moving = Moving { hash: slot.hash(@seed), is_marked: marked.has(start + lane), slot }
-      if @home(moving.hash) >= start + lane { @place(moving) } else { waiting.push(moving) }
+      invariant if was_valid {
+        start <= cut <= end and @is_rebuilding(old self, cut, waiting)
+      }
+
+      invariant if was_valid {
+        every at in 0..cut {
+          @controls[at] == if at < start { (old @controls)[at] } else { empty }
+        }
+      }
+
+      invariant if was_valid {
+        every bit in 0..64 {
+          has_bit(left, bit) == (start + bit < cut and (old @slots)[start + bit] is not none)
+        }
+      }
+
+      spec before = self
+      at = start + bits.take_highest(edit left)
+      slot = @slots[at].take() else panic("a slot with a tag holds a key")
+      moving = Moving { hash: slot.hash(@seed), is_marked: marked.has(at), slot }
+      proof if was_valid {
+        key_is_lifted(old self, before, self, cut, at, waiting, moving)
+      }
+
+      spec cut = at
+      spec lifted = self
+      spec all = waiting + [moving]
+      if @home(moving.hash) >= at {
+        @place(moving)
+        proof if was_valid {
+          key_is_placed(old self, lifted, self, at, all, waiting.size, waiting)
+        }
+      } else {
+        waiting.push(moving)
+      }
+    }
+
+    proof if was_valid { empty_slots_are_passed(old self, self, cut, start, waiting) }
+  }
+
+  spec all = waiting
+  for done, moving in take waiting {
+    invariant if was_valid { @is_rebuilding(old self, 0, all[done..]) }
+
+    spec before = self
+    @place(moving)
+    proof if was_valid {
+      key_is_placed(old self, before, self, 0, all[done..], 0, all[done + 1..])
     }
   }
 
-  for moving in take waiting { @place(moving) }
-  while @slots.size > @home_count and @slots[@slots.size - 1] is none { @slots.pop() }
-  @controls.truncate(@slots.size + lane_count)
+  prove if was_valid { @keeps_keys(old self) }
+  @drop_extra_slots()
 }
 
-type Moving<K: TableKey, P> { slot: Slot<K, P>, hash: u64, is_marked: Bool }
+inline fn Slots.drop_extra_slots(edit self) {
+  claim if (old self).is_valid() and (old self).has_none_deleted_from(0) {
+    @is_valid() and @keeps_keys(old self)
+  }
+
+  while @slots.size > @home_count and @slots[@slots.size - 1] is none {
+    invariant has_more_empty_slots(old @slots, @slots)
+
+    @slots.pop()
+  }
+
+  @controls.truncate(@slots.size + lane_count)
+  proof slots_are_added(self, old self)
+}
+
+type Moving<K: TableKey, P: Plain> { slot: Slot<K, P>, hash: u64, is_marked: Bool }
 
 inline fn Slots.place(edit self, take moving: Moving<K, P>) {
+  claim every from: Size {
+    if (old self).can_place(moving, from) { @has_placed(old self, moving, from) }
+  }
+
+  spec placed = moving
   at = @vacancy(@home(moving.hash))
+  spec before = self
   @controls[at] = tag_of(moving.hash)
   if moving.is_marked { @mark(at) }
   @slots[at] = take moving.slot
+  prove every from: Size {
+    if (old self).can_place(placed, from) { @has_placed(old self, placed, from) }
+  } by {
+    slot_is_filled(before, self, at, from)
+  }
 }
