@@ -7,8 +7,11 @@
 pub module
 
 import ./hashing { TableKey }
-import ./src/runs { Moves, Run, Runs }
+import ./src/bits { Sweep }
+import ./src/runs { Extent, Moves, Run, Runs, no_run }
 import ./src/slots { Slots, Walk }
+
+part src/terms/multimap, src/proofs/multimap
 
 pub type Percent = runs.Percent
 
@@ -31,11 +34,17 @@ pub type MultiMap<K: TableKey, V: Plain> {
 //
 // The seed decides which slots the keys get.
 pub fn MultiMap.new(max_waste_percent: Percent = 25, seed: u64 = 0) -> MultiMap<K, V> {
+  claim if slots.is_sound_key<K>() { result.is_valid() }
+  claim result.has_nothing() and result.threshold() == max_waste_percent
+
   MultiMap { slots: Slots.new(seed), runs: Runs.new(max_waste_percent) }
 }
 
 // Changes the threshold, and compacts at once if the waste is past the new one.
 pub fn MultiMap.set_max_waste_percent(edit self, percent: Percent) {
+  claim @threshold() == percent
+  claim if (old self).is_valid() { @is_valid() and @keeps_lists(old self) }
+
   @runs.set_max_waste_percent(percent)
   @compact_if_due()
 }
@@ -46,11 +55,18 @@ pub fn MultiMap.space(self) -> Space {
 
 pub fn MultiMap.key_count(self) -> Size { @slots.size }
 pub fn MultiMap.is_empty(self) -> Bool { @slots.size == 0 }
-pub fn MultiMap.has(self, key: K.Lookup) -> Bool { @find(key) is not none }
+
+pub fn MultiMap.has(self, key: K.Lookup) -> Bool {
+  // A key is there exactly as long as it has a value.
+  claim if @is_valid() { result == (@list(K.from_lookup(key)).size > 0) }
+
+  @find(key) is not none
+}
 
 // Returns the key's values, oldest first, without copying them. It's empty if the key isn't there.
 pub inline fn MultiMap.get(self, key: K.Lookup) -> [V] {
   from self
+  claim if @is_valid() { identical(result, @list(K.from_lookup(key))) }
 
   at = @find(key) else return []
   @values_at(at)
@@ -207,14 +223,49 @@ fn MultiMap.settle(edit self, at: Int, run: Run) {
 }
 
 inline fn MultiMap.compact_if_due(edit self) {
-  if @runs.compact_if_due() is some(moves) { @follow(moves) }
+  claim if (old self).is_sound() { @is_valid() and @keeps_lists(old self) }
+  claim @runs.compactions > old @runs.compactions or identical(self, old self)
+
+  if @runs.compact_if_due() is some(moves) {
+    proof if (old self).is_sound() { records_differ(old self) }
+    @follow(moves)
+    proof if (old self).is_sound() { lists_are_moved(old self, self, moves) }
+  }
 }
 
 fn MultiMap.follow(edit self, moves: Moves) {
+  spec can_follow = (old self).marks_its_runs() and (old self).has_distinct_records()
+
+  // Every run follows its cells, and only once.
+  claim if can_follow { @keeps_all_but_places(old self) }
+  claim every key: K {
+    if can_follow and @run_of(key) is not none {
+      @cells_of(key) == moves.moved((old self).cells_of(key))
+    }
+  }
+
+  claim every key: K {
+    if can_follow and (old self).knows_run(key) { @knows_run(key) }
+  }
+
   var sweep = @slots.marked.sweep()
-  while @slots.marked.next(edit sweep) is some(at) {
+  loop {
+    invariant sweep.is_of(@slots.marked)
+    invariant if can_follow { @keeps_all_but_places(old self) }
+    invariant every run: Run { @runs.knows(run) == (old @runs).knows(run) }
+    invariant every key: K {
+      if can_follow and @run_of(key) is some(run) and (old self).run_of(key) is some(was) {
+        cells = (old @runs).place(was)
+        runs.record_id(run) == runs.record_id(was)
+          and @runs.place(run) == if @is_ahead(sweep, key) { cells } else { moves.moved(cells) }
+      }
+    }
+
+    spec before = @slots
+    at = @slots.marked.next(edit sweep) else return
     if @slots.is_filled(at) and edit @slots.payload(at) is :run(run) {
       @runs.follow(edit run, moves)
+      proof if can_follow { slots.payload_is_changed(before, @slots, at) }
     } else {
       @slots.unmark(at, sweep)
     }

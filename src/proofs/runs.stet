@@ -90,3 +90,27 @@ pub proof fn moved_runs_stay_apart<V: Plain>(
   bits.rank_over_present(before.owned, left.start, left.limit())
   bits.rank_only_grows(before.owned, left.limit(), right.start)
 }
+
+// Where a cell of the compacted array came from.
+pub spec fn Runs.source(self, cell: Int) -> Int { cell_with_rank(@owned, cell, @cells.size) }
+
+spec fn cell_with_rank(owned: RangeSet, rank: Int, end: Int) -> Int {
+  claim if 0 <= rank < owned.rank(end) { owned.has(result) and owned.rank(result) == rank }
+
+  if end <= 0 { return 0 }
+  if rank < owned.rank(end - 1) { cell_with_rank(owned, rank, end - 1) } else { end - 1 }
+}
+
+pub proof fn moved_run_has_its_cells<V: Plain>(
+  before: Runs<V>,
+  after: Runs<V>,
+  moves: Moves,
+  extent: Extent,
+  cell: Int,
+) {
+  require before.is_valid(), after.is_compacted_from(before, moves), after.owns(cell)
+  require before.owns_all(extent), extent.covers(before.source(cell))
+  claim moves.moved(extent).covers(cell)
+
+  bits.rank_over_present(before.owned, extent.start, before.source(cell))
+}

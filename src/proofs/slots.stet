@@ -43,6 +43,25 @@ proof fn slot_is_emptied<K: TableKey, P: Plain>(before: Slots<K, P>, after: Slot
   claim after.has_distinct_keys()
 }
 
+pub proof fn payload_is_changed<K: TableKey, P: Plain>(
+  before: Slots<K, P>,
+  after: Slots<K, P>,
+  at: Int,
+) {
+  require before.is_valid(), after.differs_only_at(before, at)
+  require identical(after, Slots { ..before, slots: after.slots, marked: after.marked })
+  require before.slots[at] is some(was)
+    and after.slots[at] is some(now)
+    and identical(now, Slot { ..was, payload: now.payload })
+  claim after.is_valid()
+  claim every key: K { after.place_of(key) == before.place_of(key) }
+  claim every key: K {
+    before.place_of(key) == at or identical(after.get(key), before.get(key))
+  }
+
+  prove every key: K { after.place_of(key) == before.place_of(key) }
+}
+
 // A rebuild of `first` has reached `cut`, from the top. Each key from there up is now either in its
 // new slot or waiting.
 spec fn Slots.is_rebuilding(self, first: Slots<K, P>, cut: Int, waiting: [Moving<K, P>]) -> Bool {

@@ -1,0 +1,98 @@
+// Why the map stays valid, and keeps its lists, as its slots and runs change.
+
+part of multimap
+
+spec fn MultiMap.has_distinct_records(self) -> Bool {
+  every one: K {
+    every other: K {
+      identical(one, other)
+        or not runs.share_a_record(@run_of(one) else no_run, @run_of(other) else no_run)
+    }
+  }
+}
+
+proof fn records_differ<K: TableKey, V: Plain>(map: MultiMap<K, V>) {
+  require map.is_sound()
+  claim map.has_distinct_records()
+}
+
+spec fn MultiMap.knows_run(self, key: K) -> Bool { @runs.knows(@run_of(key) else no_run) }
+
+spec fn MultiMap.is_ahead(self, sweep: Sweep, key: K) -> Bool {
+  @slots.place_of(key) is some(at) and sweep.will_visit(@slots.marked, at)
+}
+
+// The cells and the lone values are as they were, and the same keys have runs.
+spec fn MultiMap.keeps_all_but_places(self, before: MultiMap<K, V>) -> Bool {
+  @marks_its_runs()
+    and @slots.size == before.slots.size
+    and @runs.has_cells_of(before.runs)
+    and (@runs.is_valid() or not before.runs.is_valid())
+    and every key: K {
+      if before.run_of(key) is none {
+        identical(@slots.get(key), before.slots.get(key))
+      } else {
+        @run_of(key) is not none
+      }
+    }
+}
+
+proof fn lists_are_moved<K: TableKey, V: Plain>(
+  before: MultiMap<K, V>,
+  after: MultiMap<K, V>,
+  moves: Moves,
+) {
+  require before.is_sound(),
+    after.marks_its_runs(),
+    after.runs.is_compacted_from(before.runs, moves)
+  require every key: K {
+    if before.run_of(key) is none {
+      identical(after.slots.get(key), before.slots.get(key))
+    } else {
+      after.run_of(key) is not none
+        and after.knows_run(key)
+        and after.cells_of(key) == moves.moved(before.cells_of(key))
+    }
+  }
+
+  claim after.is_sound()
+  claim every key: K { identical(after.list(key), before.list(key)) }
+
+  prove every key: K {
+    after.has_proper_run(key) and identical(after.list(key), before.list(key))
+  } by {
+    if before.run_of(key) is not none {
+      runs.moved_run_is_kept(before.runs, after.runs, moves, before.cells_of(key))
+    }
+  }
+
+  prove every one: K {
+    every other: K {
+      identical(one, other) or after.cells_of(one).is_apart_from(after.cells_of(other))
+    }
+  } by {
+    if before.run_of(one) is not none
+        and before.run_of(other) is not none
+        and not identical(one, other) {
+      runs.moved_runs_stay_apart(
+        before.runs,
+        after.runs,
+        moves,
+        before.cells_of(one),
+        before.cells_of(other),
+      )
+    }
+  }
+
+  prove every cell: Int {
+    if after.runs.owns(cell) { after.is_in_a_list(cell) }
+  } by {
+    source = before.runs.source(cell)
+    prove before.runs.owns(source) and before.is_in_a_list(source)
+    prove every key: K {
+      if before.cells_of(key).covers(source) { after.cells_of(key).covers(cell) }
+    } by {
+      runs.moved_run_has_its_cells(before.runs, after.runs, moves, before.cells_of(key), cell)
+    }
+  }
+}

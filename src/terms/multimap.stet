@@ -1,0 +1,67 @@
+// The terms in which the map's claims are written. None of this is compiled.
+
+part of multimap
+
+// A key's values, which are what `get` returns.
+pub spec fn MultiMap.list(self, key: K) -> [V] {
+  match @slots.get(key) {
+    none => []
+    some(:lone(value)) => value[..]
+    some(:run(run)) => @runs.list(run)
+  }
+}
+
+pub spec fn MultiMap.threshold(self) -> Int { @runs.max_waste_percent }
+
+pub spec fn MultiMap.has_nothing(self) -> Bool {
+  @slots.size == 0 and @value_count == 0 and every key: K { @list(key).size == 0 }
+}
+
+pub spec fn MultiMap.keeps_lists(self, before: MultiMap<K, V>) -> Bool {
+  @slots.size == before.slots.size
+    and @value_count == before.value_count
+    and every key: K { identical(@list(key), before.list(key)) }
+}
+
+// A new map is valid, and every call keeps it so.
+pub spec fn MultiMap.is_valid(self) -> Bool {
+  @is_sound() and 100 * @runs.wasted() <= @threshold() * @runs.cell_count()
+}
+
+// It's valid, except that a compaction may be due.
+spec fn MultiMap.is_sound(self) -> Bool {
+  slots.is_sound_key<K>()
+    and @marks_its_runs()
+    and @runs.is_valid()
+    and (every key: K { @has_proper_run(key) })
+    and @keeps_runs_apart()
+    and every cell: Int { not @runs.owns(cell) or @is_in_a_list(cell) }
+}
+
+spec fn MultiMap.run_of(self, key: K) -> Run? {
+  if @slots.get(key) is some(:run(run)) { run } else { none }
+}
+
+// The cells of the shared array that a key holds on to, including its spare room.
+spec fn MultiMap.cells_of(self, key: K) -> Extent { @runs.place(@run_of(key) else no_run) }
+
+spec fn MultiMap.is_in_a_list(self, cell: Int) -> Bool {
+  any key: K { @cells_of(key).covers(cell) }
+}
+
+spec fn MultiMap.marks_its_runs(self) -> Bool {
+  @slots.is_valid() and every key: K { @run_of(key) is none or @slots.is_marked(key) }
+}
+
+spec fn MultiMap.has_proper_run(self, key: K) -> Bool {
+  run = @run_of(key) else return true
+  @runs.holds(run) and @runs.is_half_full(run) and @runs.place(run).size >= 2
+}
+
+spec fn MultiMap.keeps_runs_apart(self) -> Bool {
+  every one: K {
+    every other: K {
+      identical(one, other) or @cells_of(one).is_apart_from(@cells_of(other))
+    }
+  }
+}
