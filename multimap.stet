@@ -87,12 +87,30 @@ pub Entries<K, V> is Iterator {
 
 // Adds a value after the key's others, even if it's already among them.
 pub inline fn MultiMap.append(edit self, key: K.Lookup, value: V) {
+  spec was_valid = (old self).is_valid()
+  spec changed = K.from_lookup(key)
+
+  claim if was_valid { @is_valid() }
+  claim if was_valid {
+    @changes_only(old self, changed, (old self).list(changed) + [value])
+  }
+
+  claim if was_valid and (old self).has_room(changed, 1) {
+    @start_of(changed) == (old self).start_of(changed)
+  }
+
   probe = @slots.probe(key)
   if @slots.find(key, probe) is some(at) {
     had_room = edit @slots.payload(at) is :run(run) and @runs.push_if_room(edit run, value)
+    proof if was_valid {
+      slots.payload_is_changed(old @slots, @slots, at)
+      one_list_is_changed(old self, self, changed)
+    }
+
     if not had_room { @extend_at(at, [value]) }
   } else {
     @slots.insert(key, probe, :lone([value]))
+    proof if was_valid { one_list_is_changed(old self, self, changed) }
   }
 
   @value_count += 1
@@ -100,12 +118,25 @@ pub inline fn MultiMap.append(edit self, key: K.Lookup, value: V) {
 
 // Appends several values, with one lookup and at most one relocation.
 pub fn MultiMap.extend(edit self, key: K.Lookup, values: [V]) {
+  spec was_valid = (old self).is_valid()
+  spec changed = K.from_lookup(key)
+
+  claim if was_valid { @is_valid() }
+  claim if was_valid {
+    @changes_only(old self, changed, (old self).list(changed) + values)
+  }
+
+  claim if was_valid and (old self).has_room(changed, values.size) {
+    @start_of(changed) == (old self).start_of(changed)
+  }
+
   if values.is_empty() { return }
   probe = @slots.probe(key)
   if @slots.find(key, probe) is some(at) {
     @extend_at(at, values)
   } else {
     at = @slots.insert(key, probe, :lone([values[0]]))
+    proof if was_valid { one_list_is_changed(old self, self, changed) }
     if values.size > 1 { @extend_at(at, values[1..]) }
   }
 
@@ -175,6 +206,14 @@ pub fn MultiMap.shrink_to_fit(edit self) {
 }
 
 fn MultiMap.extend_at(edit self, at: Int, values: [V]) {
+  claim if (old self).valid_key_at(at) is some(key) and values.size > 0 {
+    @is_valid() and @sets_list(old self, key, (old self).list(key) + values)
+  }
+
+  claim if (old self).valid_key_at(at) is some(key) and (old self).has_room(key, values.size) {
+    @start_of(key) == (old self).start_of(key)
+  }
+
   match edit @slots.payload(at) {
     :run(run) => @runs.extend(edit run, values)
     :lone([first]) => {
@@ -182,6 +221,11 @@ fn MultiMap.extend_at(edit self, at: Int, values: [V]) {
       @slots.payload(at) = :run(opened)
       @slots.mark(at)
     }
+  }
+
+  proof if (old self).valid_key_at(at) is some(key) {
+    slots.payload_is_changed(old @slots, @slots, at)
+    if values.size > 0 { one_list_is_changed(old self, self, key) }
   }
 
   @compact_if_due()
@@ -224,7 +268,7 @@ fn MultiMap.settle(edit self, at: Int, run: Run) {
 
 inline fn MultiMap.compact_if_due(edit self) {
   claim if (old self).is_sound() { @is_valid() and @keeps_lists(old self) }
-  claim @runs.compactions > old @runs.compactions or identical(self, old self)
+  claim if (old self).is_within_threshold() { identical(self, old self) }
 
   if @runs.compact_if_due() is some(moves) {
     proof if (old self).is_sound() { records_differ(old self) }

@@ -112,7 +112,7 @@ pub fn Runs.extend(edit self, edit run: Run, values: [V]) {
   claim if was_held { identical(@list(run), (old self).list(old run) + values) }
   claim if was_held and (old self).is_half_full(old run) { @is_half_full(run) }
   claim if was_held and (old self).has_room(old run, values.size) {
-    @place(run).start == (old self).place(old run).start
+    @place(run).start == (old self).place(old run).start and @adds_no_waste(old self)
   }
 
   var extent = @extent(run)
@@ -291,7 +291,7 @@ fn Runs.make_room(edit self, edit extent: Extent, size: Size) {
   claim if was_held and every cell in (old extent).limit()..old extent.start + size {
     not (old self).owns(cell)
   } {
-    extent.start == old extent.start
+    extent.start == old extent.start and @adds_no_waste(old self)
   }
 
   before = extent

@@ -96,3 +96,45 @@ proof fn lists_are_moved<K: TableKey, V: Plain>(
     }
   }
 }
+
+proof fn one_list_is_changed<K: TableKey, V: Plain>(
+  before: MultiMap<K, V>,
+  after: MultiMap<K, V>,
+  changed: K,
+) {
+  spec was = before.run_of(changed) else no_run
+  spec now = after.run_of(changed) else no_run
+
+  require before.is_sound(),
+    after.slots.is_valid(),
+    after.slots.keeps_other_keys(before.slots, changed)
+  require after.runs.replaces(before.runs, was, now), after.has_proper_run(changed)
+  require after.run_of(changed) is none or after.slots.is_marked(changed)
+
+  claim after.is_sound()
+  claim every key: K {
+    identical(key, changed) or identical(after.list(key), before.list(key))
+  }
+
+  prove every key: K {
+    if not identical(key, changed) {
+      after.has_proper_run(key)
+        and after.cells_of(key) == before.cells_of(key)
+        and after.cells_of(key).is_apart_from(after.cells_of(changed))
+        and identical(after.list(key), before.list(key))
+    }
+  } by {
+    prove after.slots.keeps_key(before.slots, key)
+    if before.run_of(key) is some(other) {
+      runs.other_run_is_kept(before.runs, after.runs, was, now, other)
+    }
+  }
+
+  prove every cell: Int {
+    if after.runs.owns(cell) { after.is_in_a_list(cell) }
+  } by {
+    if not after.cells_of(changed).covers(cell) {
+      prove before.is_in_a_list(cell) and not before.cells_of(changed).covers(cell)
+    }
+  }
+}

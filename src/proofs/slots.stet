@@ -54,6 +54,7 @@ pub proof fn payload_is_changed<K: TableKey, P: Plain>(
     and after.slots[at] is some(now)
     and identical(now, Slot { ..was, payload: now.payload })
   claim after.is_valid()
+  claim before.key_at(at) is some(key) and before.place_of(key) == at
   claim every key: K { after.place_of(key) == before.place_of(key) }
   claim every key: K {
     before.place_of(key) == at or identical(after.get(key), before.get(key))

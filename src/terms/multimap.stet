@@ -23,9 +23,33 @@ pub spec fn MultiMap.keeps_lists(self, before: MultiMap<K, V>) -> Bool {
     and every key: K { identical(@list(key), before.list(key)) }
 }
 
+// The key now has just these values, every other key has the ones that it had before, and the
+// counts of keys and values have changed to match.
+pub spec fn MultiMap.changes_only(self, before: MultiMap<K, V>, key: K, values: [V]) -> Bool {
+  @sets_list(before, key, values)
+    and @value_count == before.value_count + values.size - before.list(key).size
+}
+
+spec fn MultiMap.sets_list(self, before: MultiMap<K, V>, key: K, values: [V]) -> Bool {
+  identical(@list(key), values)
+    and @slots.size == before.slots.size + Int(values.size > 0) - Int(before.list(key).size > 0)
+    and every other: K {
+      identical(other, key) or identical(@list(other), before.list(other))
+    }
+}
+
+// Whether the cells that `more` values would take after a key's run are its own, or else free.
+pub spec fn MultiMap.has_room(self, key: K, more: Int) -> Bool {
+  @run_of(key) is some(run) and @runs.has_room(run, more)
+}
+
+pub spec fn MultiMap.start_of(self, key: K) -> Int { @cells_of(key).start }
+
 // A new map is valid, and every call keeps it so.
-pub spec fn MultiMap.is_valid(self) -> Bool {
-  @is_sound() and 100 * @runs.wasted() <= @threshold() * @runs.cell_count()
+pub spec fn MultiMap.is_valid(self) -> Bool { @is_sound() and @is_within_threshold() }
+
+spec fn MultiMap.is_within_threshold(self) -> Bool {
+  100 * @runs.waste() <= @threshold() * @runs.cell_count()
 }
 
 // It's valid, except that a compaction may be due.
@@ -64,4 +88,9 @@ spec fn MultiMap.keeps_runs_apart(self) -> Bool {
       identical(one, other) or @cells_of(one).is_apart_from(@cells_of(other))
     }
   }
+}
+
+// The key in a slot, if the map is valid.
+spec fn MultiMap.valid_key_at(self, at: Int) -> K? {
+  if @is_valid() { @slots.key_at(at) } else { none }
 }

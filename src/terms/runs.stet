@@ -71,6 +71,12 @@ pub spec fn Runs.has_room(self, run: Run, more: Int) -> Bool {
   every cell in extent.limit()..extent.start + extent.size + more { not @owns(cell) }
 }
 
+pub spec fn Runs.waste(self) -> Int { @cells.size - @reserved }
+
+pub spec fn Runs.adds_no_waste(self, before: Runs<V>) -> Bool {
+  @waste() <= before.waste() and @cells.size >= before.cells.size
+}
+
 // One run has become another, and every other run's cells and record are as they were before.
 pub spec fn Runs.replaces(self, before: Runs<V>, was: Run, now: Run) -> Bool {
   @is_valid()
