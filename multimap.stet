@@ -150,6 +150,19 @@ pub fn MultiMap.remove<K: TableKey, V: Plain + Equal>(
   key: K.Lookup,
   value: V,
 ) -> ignorable Bool {
+  spec was_valid = (old self).is_valid()
+  spec changed = K.from_lookup(key)
+  spec all = (old self).list(changed)
+
+  claim if was_valid { @is_valid() }
+  claim if was_valid {
+    if all.find(value) is some(index) {
+      result and @changes_only(old self, changed, all.without(index))
+    } else {
+      not result and identical(self, old self)
+    }
+  }
+
   at = @find(key) else return false
   index = @values_at(at).find(value) else return false
   @remove_value(at, index)
@@ -158,6 +171,20 @@ pub fn MultiMap.remove<K: TableKey, V: Plain + Equal>(
 
 // Removes and returns `get(key)[index]`, or returns none if there's no such value.
 pub fn MultiMap.remove_at(edit self, key: K.Lookup, index: Int) -> ignorable V? {
+  spec was_valid = (old self).is_valid()
+  spec changed = K.from_lookup(key)
+  spec all = (old self).list(changed)
+
+  claim if was_valid { @is_valid() }
+  claim if was_valid { identical(result, all.get(index)) }
+  claim if was_valid {
+    if 0 <= index < all.size {
+      @changes_only(old self, changed, all.without(index))
+    } else {
+      identical(self, old self)
+    }
+  }
+
   at = try @find(key)
   value = copy try @values_at(at).get(index)
   @remove_value(at, index)
@@ -166,24 +193,44 @@ pub fn MultiMap.remove_at(edit self, key: K.Lookup, index: Int) -> ignorable V? 
 
 // Removes a key and all its values, and returns how many it had.
 pub fn MultiMap.remove_key(edit self, key: K.Lookup) -> ignorable Size {
+  spec was_valid = (old self).is_valid()
+  spec changed = K.from_lookup(key)
+
+  claim if was_valid { @is_valid() }
+  claim if was_valid {
+    result == (old self).list(changed).size and @changes_only(old self, changed, [])
+  }
+
   at = @find(key) else return 0
   count = @values_at(at).size
   if @slots.payload(at) is :run(run) { @runs.close(run) }
   @slots.remove(at)
   @value_count -= count
+  proof if was_valid { one_list_is_changed(old self, self, changed) }
   @compact_if_due()
   count
 }
 
 // Removes the key's values for which `keep` returns false, in one pass from oldest to newest.
 pub fn MultiMap.retain(edit self, key: K.Lookup, keep: fn(V) -> Bool) {
+  spec was_valid = (old self).is_valid()
+  spec changed = K.from_lookup(key)
+
+  claim if was_valid { @is_valid() }
+  claim if was_valid { @changes_only(old self, changed, @list(changed)) }
+
+  // This one only covers a `keep` that has no effects.
+  claim if was_valid {
+    identical(@list(changed), (old self).list(changed).filter(keep))
+  }
+
   at = @find(key) else return
   match @slots.payload(at) {
     :lone([value]) => if not keep(value) { @remove_value(at, 0) }
     :run(before) => {
       var run = copy before
       @value_count -= @runs.retain(edit run, keep)
-      @settle(at, run)
+      @settle(at, run, proof_only(old self))
     }
   }
 }
@@ -232,12 +279,20 @@ fn MultiMap.extend_at(edit self, at: Int, values: [V]) {
 }
 
 fn MultiMap.remove_value(edit self, at: Int, index: Int) {
+  claim if (old self).valid_key_at(at) is some(key) and 0 <= index < (old self).list(key).size {
+    @is_valid() and @changes_only(old self, key, (old self).list(key).without(index))
+  }
+
   match @slots.payload(at) {
-    :lone(_) => @slots.remove(at)
+    :lone(_) => {
+      @slots.remove(at)
+      proof if (old self).valid_key_at(at) is some(key) { one_list_is_changed(old self, self, key) }
+    }
     :run(before) => {
       var run = copy before
       @runs.remove_at(edit run, index)
-      @settle(at, run)
+      prove identical(@shortened_key(old self, at, run), (old self).valid_key_at(at))
+      @settle(at, run, proof_only(old self))
     }
   }
 
@@ -246,7 +301,13 @@ fn MultiMap.remove_value(edit self, at: Int, index: Int) {
 
 // Stores a run that has lost values, and frees what it no longer needs. A last value goes back to
 // the slot.
-fn MultiMap.settle(edit self, at: Int, run: Run) {
+fn MultiMap.settle(edit self, at: Int, run: Run, before: ProofOnly<MultiMap<K, V>>) {
+  spec shortened = (old self).shortened_key(before, at, run)
+
+  claim if shortened is some(key) {
+    @is_valid() and @sets_list(before, key, (old @runs).list(run))
+  }
+
   match @runs.values(run) {
     [] => {
       @slots.remove(at)
@@ -261,6 +322,19 @@ fn MultiMap.settle(edit self, at: Int, run: Run) {
       @runs.trim(edit trimmed)
       @slots.payload(at) = :run(trimmed)
     }
+  }
+
+  proof if shortened is some(key) {
+    if @slots.key_at(at) is not none { slots.payload_is_changed(old @slots, @slots, at) }
+    runs.changes_combine(
+      before.runs,
+      old @runs,
+      @runs,
+      before.run_of(key) else no_run,
+      run,
+      @run_of(key) else no_run,
+    )
+    one_list_is_changed(before, self, key)
   }
 
   @compact_if_due()

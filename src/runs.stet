@@ -427,7 +427,7 @@ inline fn Runs.extent(self, run: Run) -> Extent {
 inline fn Runs.update(edit self, edit run: Run, extent: Extent) {
   claim @place(run) == extent
   claim if (old self).lists_free_ids() and (old self).knows(old run) {
-    @lists_free_ids() and @knows(run) and @keeps_other_records(old self, old run)
+    @lists_free_ids() and @knows(run) and @keeps_other_records(old self, old run, run)
   }
 
   if run is :recorded(id) { @records[id] = extent } else { run = @run_for(extent) }
@@ -436,7 +436,7 @@ inline fn Runs.update(edit self, edit run: Run, extent: Extent) {
 inline fn Runs.run_for(edit self, extent: Extent) -> Run {
   claim @place(result) == extent
   claim if (old self).lists_free_ids() {
-    @lists_free_ids() and @knows(result) and @keeps_other_records(old self, no_run)
+    @lists_free_ids() and @knows(result) and @keeps_other_records(old self, no_run, result)
   }
 
   if u32.of(extent.start) is some(start) and u8.of(extent.capacity) is some(capacity) {
@@ -449,7 +449,9 @@ inline fn Runs.run_for(edit self, extent: Extent) -> Run {
 fn Runs.add_record(edit self, extent: Extent) -> u32 {
   claim @records.get(result) == extent
   claim if (old self).lists_free_ids() {
-    @lists_free_ids() and @is_in_use(result) and @keeps_other_records(old self, no_run)
+    @lists_free_ids()
+      and @is_in_use(result)
+      and @keeps_other_records(old self, no_run, :recorded(result))
   }
 
   if @free_ids.pop() is some(id) {

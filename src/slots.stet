@@ -104,6 +104,7 @@ pub inline fn Slots.insert(edit self, key: K.Lookup, probe: Probe<K>, payload: P
     and (old self).is_probe_for(added, probe)
     and (old self).place_of(added) is none
 
+  claim @size == old @size + 1
   claim if is_new { @is_valid() }
   claim if is_new { @keeps_other_keys(old self, added) }
   claim if is_new {
@@ -124,6 +125,7 @@ pub inline fn Slots.insert(edit self, key: K.Lookup, probe: Probe<K>, payload: P
 // No other key moves, so the order of a walk stays the same.
 pub fn Slots.remove(edit self, at: Int) {
   require @slots[at] is not none
+  claim @size == old @size - 1
   claim if (old self).is_valid() { @is_valid() }
   claim if (old self).is_valid() and (old self).key_at(at) is some(key) {
     @place_of(key) is none and @keeps_other_keys(old self, key)

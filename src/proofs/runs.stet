@@ -25,6 +25,18 @@ pub proof fn other_run_is_kept<V: Plain>(
   }
 }
 
+pub proof fn changes_combine<V: Plain>(
+  before: Runs<V>,
+  between: Runs<V>,
+  after: Runs<V>,
+  was: Run,
+  then: Run,
+  now: Run,
+) {
+  require between.replaces(before, was, then), after.replaces(between, then, now)
+  claim after.replaces(before, was, now)
+}
+
 // The owned cells from `start` to `gap` have been copied down, and the next owned one is `next`.
 proof fn one_more_stretch<V: Exact>(
   first: [V],

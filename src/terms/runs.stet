@@ -81,7 +81,7 @@ pub spec fn Runs.adds_no_waste(self, before: Runs<V>) -> Bool {
 pub spec fn Runs.replaces(self, before: Runs<V>, was: Run, now: Run) -> Bool {
   @is_valid()
     and @replaces_cells(before, before.place(was), @place(now))
-    and @keeps_other_records(before, was)
+    and @keeps_other_records(before, was, now)
 }
 
 spec fn Runs.replaces_cells(self, before: Runs<V>, was: Extent, now: Extent) -> Bool {
@@ -94,10 +94,10 @@ spec fn Runs.replaces_cells(self, before: Runs<V>, was: Extent, now: Extent) -> 
   }
 }
 
-spec fn Runs.keeps_other_records(self, before: Runs<V>, was: Run) -> Bool {
+spec fn Runs.keeps_other_records(self, before: Runs<V>, was: Run, now: Run) -> Bool {
   every id: u32 {
     if before.is_in_use(id) and was != :recorded(id) {
-      @is_in_use(id) and @records[id] == before.records[id]
+      @is_in_use(id) and @records[id] == before.records[id] and now != :recorded(id)
     }
   }
 }
