@@ -28,6 +28,13 @@ pub type MultiMap<K: TableKey, V: Plain> {
   runs: Runs<V>,
   pub readonly value_count: Size = 0,
 }
+  claim every pub method {
+    if (old self).is_valid() { @is_valid() }
+  }
+  claim every pub method except [set_max_waste_percent] { @threshold() == (old self).threshold() }
+
+// Nothing compacts without testing the waste against the threshold.
+claim never uses Runs.compact except [Runs.compact_if_due]
 
 // The map compacts its shared array whenever more than `max_waste_percent` of it is wasted. A lower
 // threshold saves memory and compacts more often: 0 compacts at any waste, and 100 never does.
@@ -43,14 +50,33 @@ pub fn MultiMap.new(max_waste_percent: Percent = 25, seed: u64 = 0) -> MultiMap<
 // Changes the threshold, and compacts at once if the waste is past the new one.
 pub fn MultiMap.set_max_waste_percent(edit self, percent: Percent) {
   claim @threshold() == percent
-  claim if (old self).is_valid() { @is_valid() and @keeps_lists(old self) }
+  claim if (old self).is_valid() { @keeps_lists(old self) }
 
   @runs.set_max_waste_percent(percent)
   @compact_if_due()
 }
 
 pub fn MultiMap.space(self) -> Space {
+  // The waste is just the cells that no key's list owns, and is never past the threshold.
+  claim if @is_valid() {
+    result.wasted == range_list(0, result.cells).count(cell => not @is_in_a_list(cell))
+  } by {
+    unowned_cells_are_counted(self, result.cells)
+  }
+
+  claim if @is_valid() { 100 * result.wasted <= @threshold() * result.cells }
+
   Space { cells: @runs.cell_count(), wasted: @runs.wasted(), compactions: @runs.compactions }
+}
+
+// A lone value takes no space in the shared array, and a longer list at most twice what it needs.
+pub proof fn lists_own_few_cells<K: TableKey, V: Plain>(map: MultiMap<K, V>, key: K) {
+  spec size = map.list(key).size
+  spec cells = map.capacity_of(key)
+
+  require map.is_valid()
+
+  claim if size <= 1 { cells == 0 } else { size <= cells <= 2 * size }
 }
 
 pub fn MultiMap.key_count(self) -> Size { @slots.size }
@@ -90,7 +116,6 @@ pub inline fn MultiMap.append(edit self, key: K.Lookup, value: V) {
   spec was_valid = (old self).is_valid()
   spec changed = K.from_lookup(key)
 
-  claim if was_valid { @is_valid() }
   claim if was_valid {
     @changes_only(old self, changed, (old self).list(changed) + [value])
   }
@@ -121,7 +146,6 @@ pub fn MultiMap.extend(edit self, key: K.Lookup, values: [V]) {
   spec was_valid = (old self).is_valid()
   spec changed = K.from_lookup(key)
 
-  claim if was_valid { @is_valid() }
   claim if was_valid {
     @changes_only(old self, changed, (old self).list(changed) + values)
   }
@@ -154,7 +178,6 @@ pub fn MultiMap.remove<K: TableKey, V: Plain + Equal>(
   spec changed = K.from_lookup(key)
   spec all = (old self).list(changed)
 
-  claim if was_valid { @is_valid() }
   claim if was_valid {
     if all.find(value) is some(index) {
       result and @changes_only(old self, changed, all.without(index))
@@ -175,7 +198,6 @@ pub fn MultiMap.remove_at(edit self, key: K.Lookup, index: Int) -> ignorable V? 
   spec changed = K.from_lookup(key)
   spec all = (old self).list(changed)
 
-  claim if was_valid { @is_valid() }
   claim if was_valid { identical(result, all.get(index)) }
   claim if was_valid {
     if 0 <= index < all.size {
@@ -196,7 +218,6 @@ pub fn MultiMap.remove_key(edit self, key: K.Lookup) -> ignorable Size {
   spec was_valid = (old self).is_valid()
   spec changed = K.from_lookup(key)
 
-  claim if was_valid { @is_valid() }
   claim if was_valid {
     result == (old self).list(changed).size and @changes_only(old self, changed, [])
   }
@@ -216,7 +237,6 @@ pub fn MultiMap.retain(edit self, key: K.Lookup, keep: fn(V) -> Bool) {
   spec was_valid = (old self).is_valid()
   spec changed = K.from_lookup(key)
 
-  claim if was_valid { @is_valid() }
   claim if was_valid { @changes_only(old self, changed, @list(changed)) }
 
   // This one only covers a `keep` that has no effects.
@@ -237,18 +257,29 @@ pub fn MultiMap.retain(edit self, key: K.Lookup, keep: fn(V) -> Bool) {
 
 // Removes every key, and frees the map's memory.
 pub fn MultiMap.clear(edit self) {
+  claim @has_nothing() and @runs.cell_count() == 0
+  claim @slots.seed == old @slots.seed and @runs.compactions == old @runs.compactions
+
   @slots.clear()
   @runs.clear()
   @value_count = 0
 }
 
 // Makes room for `more_keys` new keys, so that adding them doesn't grow the hash table.
-pub fn MultiMap.reserve(edit self, more_keys: Size) { @slots.reserve(more_keys) }
+pub fn MultiMap.reserve(edit self, more_keys: Size) {
+  claim if (old self).is_valid() { @keeps_lists(old self) }
+
+  @slots.reserve(more_keys)
+  proof if (old self).is_valid() { lists_stay_in_place(old self, self) }
+}
 
 // Frees the memory that was kept for more keys and more lists. It leaves the shared array's waste
 // to the threshold.
 pub fn MultiMap.shrink_to_fit(edit self) {
+  claim if (old self).is_valid() { @keeps_lists(old self) and @runs.has_cells_of(old @runs) }
+
   @slots.shrink_to_fit()
+  proof if (old self).is_valid() { lists_stay_in_place(old self, self) }
   @renew_runs()
 }
 
@@ -391,15 +422,38 @@ fn MultiMap.follow(edit self, moves: Moves) {
 }
 
 fn MultiMap.renew_runs(edit self) {
+  spec was_valid = (old self).is_valid()
+
+  claim if was_valid {
+    @is_valid() and @keeps_lists(old self) and @runs.has_cells_of(old @runs)
+  }
+
   records = @runs.shrink_to_fit()
   var sweep = @slots.marked.sweep()
-  while @slots.marked.next(edit sweep) is some(at) {
+  loop {
+    invariant sweep.is_of(@slots.marked)
+    invariant if was_valid { @keeps_all_but_places(old self) }
+    invariant every key: K {
+      if was_valid and @run_of(key) is some(run) and (old self).run_of(key) is some(was) {
+        if @is_ahead(sweep, key) {
+          run == was
+        } else {
+          @runs.knows(run) and @runs.place(run) == records.place(was)
+        }
+      }
+    }
+
+    spec before = @slots
+    at = @slots.marked.next(edit sweep) else break
     if @slots.is_filled(at) and edit @slots.payload(at) is :run(run) {
       @runs.renew(edit run, records)
+      proof if was_valid { slots.payload_is_changed(before, @slots, at) }
     } else {
       @slots.unmark(at, sweep)
     }
   }
+
+  proof if was_valid { lists_stay_in_place(old self, self) }
 }
 
 inline fn MultiMap.find(self, key: K.Lookup) -> Int? { @slots.find(key, @slots.probe(key)) }

@@ -36,7 +36,7 @@ pub type Slots<K: TableKey, P: Plain> {
   pub readonly size: Size = 0,
   room: Size = 0,  // How many more of the empty slots may be filled.
   pub readonly marked: SparseSet = SparseSet.new(),
-  seed: u64,
+  pub readonly seed: u64,
 }
 
 pub fn Slots.new(seed: u64) -> Slots<K, P> {

@@ -146,3 +146,23 @@ spec fn MultiMap.shortened_key(self, before: MultiMap<K, V>, at: Int, run: Run) 
   is_only_change = identical(@slots, before.slots) and @runs.replaces(before.runs, was, run)
   if is_only_change and @runs.holds(run) { key } else { none }
 }
+
+proof fn lists_stay_in_place<K: TableKey, V: Plain>(before: MultiMap<K, V>, after: MultiMap<K, V>) {
+  require before.is_valid(), after.keeps_all_but_places(before)
+  require every key: K {
+    after.knows_run(key) and after.cells_of(key) == before.cells_of(key)
+  }
+
+  claim after.is_valid()
+  claim every key: K { identical(after.list(key), before.list(key)) }
+}
+
+proof fn unowned_cells_are_counted<K: TableKey, V: Plain>(map: MultiMap<K, V>, end: Size) {
+  require map.is_sound()
+  claim range_list(0, end).count(cell => not map.is_in_a_list(cell)) == map.runs.waste_before(end)
+
+  if end > 0 {
+    unowned_cells_are_counted(map, end - 1)
+    prove map.is_in_a_list(end - 1) == map.runs.owns(end - 1)
+  }
+}

@@ -126,3 +126,9 @@ pub proof fn moved_run_has_its_cells<V: Plain>(
 
   bits.rank_over_present(before.owned, extent.start, before.source(cell))
 }
+
+pub spec fn Runs.waste_before(self, end: Int) -> Int {
+  claim result == if end <= 0 { 0 } else { end - @owned.rank(end) }
+
+  if end <= 0 { 0 } else { @waste_before(end - 1) + Int(not @owns(end - 1)) }
+}

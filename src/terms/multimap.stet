@@ -44,6 +44,7 @@ pub spec fn MultiMap.has_room(self, key: K, more: Int) -> Bool {
 }
 
 pub spec fn MultiMap.start_of(self, key: K) -> Int { @cells_of(key).start }
+pub spec fn MultiMap.capacity_of(self, key: K) -> Int { @cells_of(key).capacity }
 
 // A new map is valid, and every call keeps it so.
 pub spec fn MultiMap.is_valid(self) -> Bool { @is_sound() and @is_within_threshold() }
@@ -69,7 +70,7 @@ spec fn MultiMap.run_of(self, key: K) -> Run? {
 // The cells of the shared array that a key holds on to, including its spare room.
 spec fn MultiMap.cells_of(self, key: K) -> Extent { @runs.place(@run_of(key) else no_run) }
 
-spec fn MultiMap.is_in_a_list(self, cell: Int) -> Bool {
+pub spec fn MultiMap.is_in_a_list(self, cell: Int) -> Bool {
   any key: K { @cells_of(key).covers(cell) }
 }
 
