@@ -64,6 +64,7 @@ pub fn MultiMap.space(self) -> Space {
     unowned_cells_are_counted(self, result.cells)
   }
 
+  claim result.cells == @runs.cell_count() and result.compactions == @runs.compactions
   claim if @is_valid() { 100 * result.wasted <= @threshold() * result.cells }
 
   Space { cells: @runs.cell_count(), wasted: @runs.wasted(), compactions: @runs.compactions }
@@ -102,10 +103,35 @@ pub data Entry<K, V> { key: read K, values: [V] }
 pub type Entries<K: TableKey, V: Plain> { map: read MultiMap<K, V>, walk: Walk }
 
 // Visits each key and its values, without copying them. The keys come in no particular order.
-pub fn MultiMap.entries(self) -> Entries<K, V> { Entries { map: self, walk: Walk {} } }
+pub fn MultiMap.entries(self) -> Entries<K, V> {
+  claim identical(result.map, self)
+  claim if @is_valid() {
+    result.is_valid() and every key: K { result.will_visit(key) == (@list(key).size > 0) }
+  }
+
+  Entries { map: self, walk: Walk {} }
+}
 
 pub Entries<K, V> is Iterator {
   fn next(edit self) -> Entry<K, V>? {
+    spec was_valid = (old self).is_valid()
+
+    // Each key comes once, with its own values, and none is left out.
+    claim if was_valid { @is_valid() and identical(@map, old @map) }
+    claim if was_valid and result is some(entry) {
+      (old self).will_visit(entry.key) and identical(entry.values, @map.list(entry.key))
+    }
+
+    claim every key: K {
+      if was_valid and result is some(entry) {
+        @will_visit(key) == ((old self).will_visit(key) and not identical(key, entry.key))
+      }
+    }
+
+    claim every key: K {
+      if was_valid and result is none { not (old self).will_visit(key) }
+    }
+
     at = try @map.slots.next_position(edit @walk)
     Entry { key: @map.slots.key(at), values: @map.values_at(at) }
   }

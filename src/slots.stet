@@ -199,29 +199,74 @@ pub data Walk { step: Size = 0, block_start: Size = 0, left: u64 = 0 }
 // the keys so far are always spread over the whole range of hashes. From first to last, adding them
 // to another table would fill up one end of it, and take quadratic time.
 pub inline fn Slots.next_position(self, edit walk: Walk) -> Int? {
+  spec was_ours = @is_walked_by(old walk)
+
+  claim if was_ours { @is_walked_by(walk) }
+  claim if was_ours and result is some(at) { @will_visit(old walk, at) }
+  claim every at: Int {
+    if was_ours {
+      @will_visit(walk, at) == (@will_visit(old walk, at) and result != at)
+    }
+  }
+
+  claim every at: Int {
+    if was_ours and result is none { not @will_visit(walk, at) }
+  }
+
+  proof zero_has_no_bits()
   if walk.left == 0 { walk = try @next_block(walk.step) }
-  at = walk.block_start + walk.left.trailing_zeros()
-  walk.left &= walk.left - 1
-  at
+  prove if was_ours { @is_walked_by(walk) }
+  prove every at: Int {
+    if was_ours { @will_visit(walk, at) == @will_visit(old walk, at) }
+  }
+
+  walk.block_start + bits.take_lowest(edit walk.left)
 }
 
 // Goes on to the next block that has any keys.
 fn Slots.next_block(self, first_step: Size) -> Walk? {
-  bits = u64(@slots.size / walk_block + 1).bit_width()
-  for step in first_step..1 << bits {
-    ahead = reverse_low_bits(step + walk_lookahead, bits) * walk_block
-    @controls.prefetch(ahead)
-    for at in ahead..min(ahead + walk_block, @slots.size) { @slots.prefetch(at) }
+  claim if @is_valid() and result is some(walk) { walk.left != 0 and @is_walked_by(walk) }
+  claim every at: Int {
+    if @is_valid() and @step_of(at) is some(step) {
+      (step >= first_step) == (result is some(walk) and @will_visit(walk, at))
+    }
+  }
 
-    block_start = reverse_low_bits(step, bits) * walk_block
+  width = @step_width()
+  for step in first_step..1 << width {
+    invariant every at: Int {
+      if @is_valid() and @step_of(at) is some(its_step) { not (first_step <= its_step < step) }
+    }
+
+    @prefetch_block(reverse_low_bits(step + walk_lookahead, width) * walk_block)
+    block_start = reverse_low_bits(step, width) * walk_block
     left = @keys_between(block_start, min(block_start + walk_block, @slots.size))
+    proof if @is_valid() { block_has_keys_of_step(self, step, block_start, left) }
+    proof zero_has_no_bits()
     if left != 0 { return Walk { step: step + 1, block_start, left } }
   }
 
   none
 }
 
-fn reverse_low_bits(n: Size, bits: Int) -> Int { Int(u64(n).reverse_bits() >> (64 - bits)) }
+inline fn Slots.prefetch_block(self, start: Int) {
+  @controls.prefetch(start)
+  for at in start..min(start + walk_block, @slots.size) { @slots.prefetch(at) }
+}
+
+// How many bits it takes to number the steps of a walk.
+inline fn Slots.step_width(self) -> Int {
+  claim 1 <= result <= 56 and @slots.size / walk_block < 1 << result
+
+  u64(@slots.size / walk_block + 1).bit_width()
+}
+
+fn reverse_low_bits(n: Size, width: Int) -> Int {
+  require 1 <= width <= 56
+  claim never panics
+
+  Int(u64(n).reverse_bits() >> (64 - width))
+}
 
 // A bit for each slot from `start` that holds a key. `end` is the end of a group or of the table.
 inline fn Slots.keys_between(self, start: Int, end: Int) -> u64 {

@@ -178,6 +178,36 @@ proof fn key_is_placed<K: TableKey, P: Plain>(
   }
 }
 
+proof fn mirroring_undoes_itself(n: Size, width: Int) {
+  require 1 <= width <= 56, n < 1 << width
+  claim mirrored(n, width) < 1 << 56 and mirrored(mirrored(n, width), width) == n by { cases width }
+}
+
+proof fn block_has_keys_of_step<K: TableKey, P: Plain>(
+  table: Slots<K, P>,
+  step: Size,
+  start: Size,
+  keys: u64,
+) {
+  spec width = table.step_width()
+
+  require table.is_valid(), step < 1 << width, start == mirrored(step, width) * walk_block
+  require every bit in 0..64 {
+    has_bit(keys, bit)
+      == (start + bit / 16 * 16 < min(start + walk_block, table.slots.size)
+        and table.has_tag(start + bit))
+  }
+
+  claim every at: Int { has_bit(keys, at - start) == (table.step_of(at) == step) } by {
+    mirroring_undoes_itself(step, width)
+    prove table.has_tag(at) == (table.key_at(at) is not none)
+    prove has_bit(keys, at - start) == (start <= at < start + walk_block and table.has_tag(at))
+    if table.key_at(at) is not none { mirroring_undoes_itself(at / walk_block, width) }
+  }
+
+  claim every bit in 0..64 { has_bit(keys, bit) == (table.step_of(start + bit) == step) }
+}
+
 pub proof fn usual_keys_are_sound() {
   claim is_sound_key<Int>()
   claim is_sound_key<Text>()

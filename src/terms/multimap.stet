@@ -95,3 +95,9 @@ spec fn MultiMap.keeps_runs_apart(self) -> Bool {
 spec fn MultiMap.valid_key_at(self, at: Int) -> K? {
   if @is_valid() { @slots.key_at(at) } else { none }
 }
+
+pub spec fn Entries.is_valid(self) -> Bool { @map.is_valid() and @map.slots.is_walked_by(@walk) }
+
+pub spec fn Entries.will_visit(self, key: K) -> Bool {
+  @map.slots.place_of(key) is some(at) and @map.slots.will_visit(@walk, at)
+}

@@ -142,3 +142,29 @@ spec fn has_more_empty_slots<T: Exact>(longer: [T?], shorter: [T?]) -> Bool {
 }
 
 spec fn Slots.has_tag(self, at: Int) -> Bool { @controls.get(at) is some(byte) and byte >= 0x80 }
+
+// The step of a walk that visits a slot, if it has a key.
+spec fn Slots.step_of(self, at: Int) -> Int? {
+  if @key_at(at) is none { none } else { mirrored(at / walk_block, @step_width()) }
+}
+
+spec fn mirrored(n: Size, width: Int) -> Int {
+  opaque
+
+  require 1 <= width <= 56
+  claim 0 <= result < 1 << width
+
+  reverse_low_bits(n, width)
+}
+
+pub spec fn Slots.will_visit(self, walk: Walk, at: Int) -> Bool {
+  @step_of(at) is some(step) and (step >= walk.step or has_bit(walk.left, at - walk.block_start))
+}
+
+pub spec fn Slots.is_walked_by(self, walk: Walk) -> Bool {
+  @is_valid() and every bit in 0..64 {
+    if has_bit(walk.left, bit) {
+      @step_of(walk.block_start + bit) is some(step) and step < walk.step
+    }
+  }
+}
