@@ -8,7 +8,6 @@ import splitmix
 
 import ../hashing { TableKey }
 import ./bits { SparseSet, Sweep }
-import ./digests
 import ./group { Group, deleted, empty, lane_count, tag_of }
 
 part terms/slots, proofs/slots

@@ -207,16 +207,3 @@ proof fn block_has_keys_of_step<K: TableKey, P: Plain>(
 
   claim every bit in 0..64 { has_bit(keys, bit) == (table.step_of(start + bit) == step) }
 }
-
-pub proof fn usual_keys_are_sound() {
-  claim is_sound_key<Int>()
-  claim is_sound_key<Text>()
-
-  prove every lookup: Str {
-    every other: Text {
-      every seed: u64 { is_sound_lookup<Text>(lookup, other, seed) }
-    }
-  } by {
-    digests.only_one_text_has_a_whole_digest(lookup, other, seed)
-  }
-}

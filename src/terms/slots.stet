@@ -14,7 +14,7 @@ pub spec fn is_sound_key<K: TableKey>() -> Bool {
   }
 }
 
-spec fn is_sound_lookup<K: TableKey>(lookup: K.Lookup, other: K, seed: u64) -> Bool {
+pub spec fn is_sound_lookup<K: TableKey>(lookup: K.Lookup, other: K, seed: u64) -> Bool {
   key = K.from_lookup(lookup)
   digest = K.digest_of_text(K.text_to_digest(lookup), seed)
   other.matches(lookup) == identical(other, key)
