@@ -147,3 +147,35 @@ test "the seed decides the order of the keys, even in a map that was cleared" {
   expect order == order_of_new_keys(MultiMap.new(seed: 7))
   expect order != order_of_new_keys(MultiMap.new(seed: 0))
 }
+
+test "retain asks about each value once, oldest first" {
+  values = List.filled_by(each(1, 2, 5, 300), at => 1000 - at)
+  var index = four_pairs(0), asked = List<Int>()
+  index.extend(9, values)
+  index.retain(9, value => {
+    asked.push(value)
+    asked.size % 2 == 1
+  })
+
+  expect asked == values and index.get(9) == values.filter(value => value % 2 == 0)
+}
+
+test "the keys keep their order as their lists grow, shrink and are compacted" {
+  var index = MultiMap<Int, Int>.new(max_waste_percent: 0)
+  for key in 0..100 { index.append(key, key) }
+  order = index.entries().map(entry => Int(entry.key))
+  for key in 0..100 { index.extend(key, [1, 2, 3]) }
+  for key in 0..100 { index.retain(key, value => key % 3 != 0 and value != 2) }
+  expect index.entries().map(entry => Int(entry.key)) == order.filter(key => key % 3 != 0)
+}
+
+// Marks that piled up would give the right answers, but slow down every later compaction.
+test "a compaction or shrink_to_fit unmarks the slots that have lost their runs" {
+  var index = MultiMap<Int, Int>.new(max_waste_percent: 100)
+  for key in 0..300 { index.extend(key, [1, 2]) }
+  for key in 1..300 { index.retain(key, value => value <= key % 2) }
+  if each(true, false) { index.set_max_waste_percent(0) } else { index.shrink_to_fit() }
+  var sweep = index.slots.marked.sweep()
+  expect index.slots.marked.next(edit sweep) == index.find(0)
+  expect index.slots.marked.next(edit sweep) is none
+}
