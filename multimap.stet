@@ -427,7 +427,6 @@ fn MultiMap.follow(edit self, moves: Moves) {
   loop {
     invariant sweep.is_of(@slots.marked)
     invariant if can_follow { @keeps_all_but_places(old self) }
-    invariant every run: Run { @runs.knows(run) == (old @runs).knows(run) }
     invariant every key: K {
       if can_follow and @run_of(key) is some(run) and (old self).run_of(key) is some(was) {
         cells = (old @runs).place(was)

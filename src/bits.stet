@@ -75,10 +75,7 @@ pub fn RangeSet.end(self, limit: Size) -> Size {
   claim every at in result..limit { not @has(at) }
 
   for index in reverse 0..limit.ceil_div(64) {
-    invariant every at in index * 64..limit { not @has(at) }
-
     word = @words[index]
-    proof highest_bit(word)
     if word != 0 { return index * 64 + word.bit_width() }
   }
 
@@ -104,9 +101,6 @@ pub fn RangeSet.ranks(self) -> Ranks {
   words.reserve_exact(@words.size)
   for done, bits in @words {
     invariant words.size == done and count == @rank(64 * done)
-    invariant every index, word in words {
-      word.bits == @words[index] and word.count_before == @rank(64 * index)
-    }
 
     proof rank_after_word(self, done)
     words.push(RankedWord { bits, count_before: count })
@@ -155,7 +149,6 @@ inline fn RangeSet.fill(edit self, start: Size, end: Size, is_present: Bool) {
   var mask = bits_from(start % 64)
   last = end - 1
   for index in start / 64..last / 64 {
-    invariant @limit() == (old self).limit()
     invariant every bit in 0..64 { has_bit(mask, bit) == (index * 64 + bit >= start) }
     invariant every at: Int {
       @has(at) == if start <= at < index * 64 { is_present } else { (old self).has(at) }
@@ -309,19 +302,12 @@ pub inline fn SparseSet.next(self, edit sweep: Sweep) -> Size? {
   }
 
   if sweep.left == 0 {
-    proof zero_has_no_bits()
     if sweep.words_left == 0 { return none }
     index = @used[sweep.words_left - 1]
     sweep = Sweep { index, left: @words[index], words_left: sweep.words_left - 1 }
   }
 
   prove if was_ours { sweep.is_of(self) }
-  prove every at: Int {
-    if was_ours {
-      sweep.will_visit(self, at) == (old sweep).will_visit(self, at)
-    }
-  }
-
   sweep.index * 64 + take_lowest(edit sweep.left)
 }
 

@@ -320,7 +320,6 @@ fn Runs.compact(edit self) -> Moves {
   claim @compactions == old @compactions + 1
 
   end = slide_together(edit @cells, @owned, @last_end)
-  proof if was_valid { bits.rank_over_absent(@owned, @last_end, @cells.size) }
   moves = Moves { ranks: @owned.ranks(), owned: proof_only(@owned) }
   @peak = max(@peak, @cells.size)
   @cells.truncate(end)
@@ -342,7 +341,6 @@ inline fn slide_together<V: Plain>(edit cells: [V], owned: RangeSet, last_end: S
   claim if has_bits { have_slid(old cells, cells, owned, last_end) }
 
   var from = owned.first_present(0, last_end), end = 0
-  proof bits.rank_over_absent(owned, 0, from)
   while from < last_end {
     invariant 0 <= end <= from <= last_end
     invariant every cell in from..cells.size { identical(cells[cell], (old cells)[cell]) }
@@ -390,7 +388,6 @@ inline fn Runs.own(edit self, start: Size, end: Size, filler: V) {
   @reserved += end - start
   @last_end = max(@last_end, end)
   proof if were_free {
-    bits.rank_over_absent(old @owned, old @cells.size, @cells.size)
     bits.rank_with_range(old @owned, @owned, start, end, @cells.size)
   }
 }
@@ -409,7 +406,6 @@ inline fn Runs.abandon(edit self, start: Size, end: Size) {
   @reserved -= end - start
   if end == @last_end { @last_end = @owned.end(limit: start) }
   proof if were_owned {
-    prove (old self).owns(end - 1)
     bits.rank_with_range(@owned, old @owned, start, end, @cells.size)
   }
 }

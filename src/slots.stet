@@ -64,10 +64,10 @@ pub inline fn Slots.find(self, key: K.Lookup, probe: Probe<K>) -> Int? {
 
   var start = @home(probe.hash)
   @slots.prefetch(start)
+
+  // A key that's there has its tag, and no empty slot would end the search before its group.
   prove if is_sound and wanted is some(at) {
-    @slots[at] is some(slot)
-      and identical(slot.key, K.from_lookup(key))
-      and @is_found_at(slot, at, 0)
+    @slots[at] is some(slot) and @is_found_at(slot, at, 0)
   }
 
   while start <= @controls.size - lane_count {
@@ -135,7 +135,6 @@ pub fn Slots.remove(edit self, at: Int) {
   @room += Int(can_be_empty)
   @slots[at] = none
   @size -= 1
-  proof if (old self).is_valid() { slot_is_emptied(old self, self, at) }
 }
 
 // A search only goes past a group that has no empty slot, so such a group mustn't gain one.
@@ -155,7 +154,6 @@ inline fn Slots.is_in_full_group(self, at: Int) -> Bool {
     Group.at(@controls, at - lane_count).matching(empty).count_after()
   }
 
-  prove after >= lane_count or @controls[at + after] == empty
   prove before >= lane_count or before == at or @controls[at - before - 1] == empty
   before + after >= lane_count
 }
@@ -212,13 +210,7 @@ pub inline fn Slots.next_position(self, edit walk: Walk) -> Int? {
     if was_ours and result is none { not @will_visit(walk, at) }
   }
 
-  proof zero_has_no_bits()
   if walk.left == 0 { walk = try @next_block(walk.step) }
-  prove if was_ours { @is_walked_by(walk) }
-  prove every at: Int {
-    if was_ours { @will_visit(walk, at) == @will_visit(old walk, at) }
-  }
-
   walk.block_start + bits.take_lowest(edit walk.left)
 }
 
@@ -241,7 +233,6 @@ fn Slots.next_block(self, first_step: Size) -> Walk? {
     block_start = reverse_low_bits(step, width) * walk_block
     left = @keys_between(block_start, min(block_start + walk_block, @slots.size))
     proof if @is_valid() { block_has_keys_of_step(self, step, block_start, left) }
-    proof zero_has_no_bits()
     if left != 0 { return Walk { step: step + 1, block_start, left } }
   }
 
@@ -276,9 +267,6 @@ inline fn Slots.keys_between(self, start: Int, end: Int) -> u64 {
   var keys: u64 = 0, at = start
   while at < end {
     invariant at >= start and (at - start) % 16 == 0 and (at == start or at - 16 < end)
-    invariant every bit in 0..64 {
-      has_bit(keys, bit) == (start + bit < at and @has_tag(start + bit))
-    }
 
     keys = Group.at(@controls, at).occupied().added_to(keys, at - start)
     at += lane_count
@@ -332,14 +320,10 @@ inline fn Slots.vacancy(edit self, home: Int) -> Int {
 
   var start = home
   loop {
-    invariant home <= start and identical(self, old self)
-    invariant every at in home..start { @has_tag(at) }
-
     vacant = Group.at(@controls, start).vacant()
     if not vacant.is_empty() {
       at = start + vacant.first()
       if at == @slots.size { @add_slot() }
-      proof slots_are_added(old self, self)
       return at
     }
 
@@ -431,22 +415,15 @@ fn Slots.rebuild(edit self, capacity: Size) {
         waiting.push(moving)
       }
     }
-
-    proof if was_valid { empty_slots_are_passed(old self, self, cut, start, waiting) }
   }
 
   spec all = waiting
   for done, moving in take waiting {
     invariant if was_valid { @is_rebuilding(old self, 0, all[done..]) }
 
-    spec before = self
     @place(moving)
-    proof if was_valid {
-      key_is_placed(old self, before, self, 0, all[done..], 0, all[done + 1..])
-    }
   }
 
-  prove if was_valid { @keeps_keys(old self) }
   @drop_extra_slots()
 }
 
@@ -462,7 +439,6 @@ inline fn Slots.drop_extra_slots(edit self) {
   }
 
   @controls.truncate(@slots.size + lane_count)
-  proof slots_are_added(self, old self)
 }
 
 type Moving<K: TableKey, P: Plain> { slot: Slot<K, P>, hash: u64, is_marked: Bool }
@@ -472,15 +448,8 @@ inline fn Slots.place(edit self, take moving: Moving<K, P>) {
     if (old self).can_place(moving, from) { @has_placed(old self, moving, from) }
   }
 
-  spec placed = moving
   at = @vacancy(@home(moving.hash))
-  spec before = self
   @controls[at] = tag_of(moving.hash)
   if moving.is_marked { @mark(at) }
   @slots[at] = take moving.slot
-  prove every from: Size {
-    if (old self).can_place(placed, from) { @has_placed(old self, placed, from) }
-  } by {
-    slot_is_filled(before, self, at, from)
-  }
 }

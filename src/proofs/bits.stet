@@ -2,17 +2,10 @@
 
 part of bits
 
-pub proof fn lowest_bit(word: u64) {
+proof fn lowest_bit(word: u64) {
   claim word == 0 or (word.trailing_zeros() < 64 and has_bit(word, word.trailing_zeros()))
   claim every bit in 0..64 {
     if has_bit(word, bit) { word != 0 and bit >= word.trailing_zeros() }
-  }
-}
-
-pub proof fn highest_bit(word: u64) {
-  claim word == 0 or has_bit(word, word.bit_width() - 1)
-  claim every bit in 0..64 {
-    if has_bit(word, bit) { word != 0 and bit < word.bit_width() }
   }
 }
 
@@ -20,9 +13,7 @@ spec fn ones_below(word: u64, bit: Bit) -> Int { (word & ~bits_from(bit)).count_
 
 proof fn one_more_bit(word: u64, bit: Bit) {
   claim ones_below(word, bit) + Int(has_bit(word, bit))
-      == if bit == 63 { word.count_ones() } else { ones_below(word, bit + 1) } by {
-    cases bit
-  }
+    == if bit == 63 { word.count_ones() } else { ones_below(word, bit + 1) }
 }
 
 proof fn rank_in_word(set: RangeSet, index: Int, bit: Bit) {
@@ -32,8 +23,6 @@ proof fn rank_in_word(set: RangeSet, index: Int, bit: Bit) {
   if bit > 0 {
     rank_in_word(set, index, bit - 1)
     one_more_bit(set.words[index], bit - 1)
-    prove set.has(64 * index + bit - 1) == has_bit(set.words[index], bit - 1)
-    unfold set.rank(64 * index + bit)
   }
 }
 
@@ -43,8 +32,6 @@ proof fn rank_after_word(set: RangeSet, index: Int) {
 
   rank_in_word(set, index, 63)
   one_more_bit(set.words[index], 63)
-  prove set.has(64 * index + 63) == has_bit(set.words[index], 63)
-  unfold set.rank(64 * (index + 1))
 }
 
 pub proof fn rank_over_present(set: RangeSet, start: Int, end: Int) {
@@ -52,13 +39,6 @@ pub proof fn rank_over_present(set: RangeSet, start: Int, end: Int) {
   claim set.rank(end) == set.rank(start) + end - start
 
   if start < end { rank_over_present(set, start, end - 1) }
-}
-
-pub proof fn rank_over_absent(set: RangeSet, start: Int, end: Int) {
-  require 0 <= start <= end, every at in start..end { not set.has(at) }
-  claim set.rank(end) == set.rank(start)
-
-  if start < end { rank_over_absent(set, start, end - 1) }
 }
 
 pub proof fn rank_only_grows(set: RangeSet, start: Int, end: Int) {

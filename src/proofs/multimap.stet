@@ -88,7 +88,6 @@ proof fn lists_are_moved<K: TableKey, V: Plain>(
     if after.runs.owns(cell) { after.is_in_a_list(cell) }
   } by {
     source = before.runs.source(cell)
-    prove before.runs.owns(source) and before.is_in_a_list(source)
     prove every key: K {
       if before.cells_of(key).covers(source) { after.cells_of(key).covers(cell) }
     } by {
@@ -124,7 +123,6 @@ proof fn one_list_is_changed<K: TableKey, V: Plain>(
         and identical(after.list(key), before.list(key))
     }
   } by {
-    prove after.slots.keeps_key(before.slots, key)
     if before.run_of(key) is some(other) {
       runs.other_run_is_kept(before.runs, after.runs, was, now, other)
     }
@@ -132,10 +130,6 @@ proof fn one_list_is_changed<K: TableKey, V: Plain>(
 
   prove every cell: Int {
     if after.runs.owns(cell) { after.is_in_a_list(cell) }
-  } by {
-    if not after.cells_of(changed).covers(cell) {
-      prove before.is_in_a_list(cell) and not before.cells_of(changed).covers(cell)
-    }
   }
 }
 
@@ -161,8 +155,5 @@ proof fn unowned_cells_are_counted<K: TableKey, V: Plain>(map: MultiMap<K, V>, e
   require map.is_sound()
   claim range_list(0, end).count(cell => not map.is_in_a_list(cell)) == map.runs.waste_before(end)
 
-  if end > 0 {
-    unowned_cells_are_counted(map, end - 1)
-    prove map.is_in_a_list(end - 1) == map.runs.owns(end - 1)
-  }
+  if end > 0 { unowned_cells_are_counted(map, end - 1) }
 }

@@ -17,12 +17,8 @@ pub proof fn other_run_is_kept<V: Plain>(
 
   extent = before.place(other)
   prove after.place(other) == extent
-  prove before.owns(extent.limit() - 1) and after.owns(extent.limit() - 1)
   shared = max(extent.start, after.place(now).start)
   prove if extent.covers(shared) { before.owns(shared) and not after.place(now).covers(shared) }
-  prove every cell in extent.start..extent.limit() {
-    before.owns(cell) and identical(after.cells[cell], before.cells[cell])
-  }
 }
 
 pub proof fn changes_combine<V: Plain>(
@@ -59,11 +55,7 @@ proof fn one_more_stretch<V: Exact>(
 
   claim owned.rank(next) == to + gap - start and have_slid(first, after, owned, next)
 
-  bits.rank_over_present(owned, start, gap)
-  bits.rank_over_absent(owned, gap, next)
-  prove every cell in start..gap { owned.rank(cell) == to + cell - start } by {
-    bits.rank_over_present(owned, start, cell)
-  }
+  prove every cell in start..gap { owned.rank(cell) == to + cell - start }
 }
 
 pub proof fn moved_run_is_kept<V: Plain>(
@@ -78,12 +70,10 @@ pub proof fn moved_run_is_kept<V: Plain>(
 
   to = moves.moved(extent).start
   bits.rank_over_present(before.owned, extent.start, extent.limit())
-  bits.rank_only_grows(before.owned, extent.limit(), before.cells.size)
   prove every index in 0..extent.size {
     identical(after.cells[to + index], before.cells[extent.start + index])
   } by {
     bits.rank_over_present(before.owned, extent.start, extent.start + index)
-    prove before.owns(extent.start + index)
   }
 }
 
@@ -100,6 +90,8 @@ pub proof fn moved_runs_stay_apart<V: Plain>(
 
   (left, right) = if one.start < other.start { (one, other) } else { (other, one) }
   bits.rank_over_present(before.owned, left.start, left.limit())
+
+  // Cells keep their order, so the left run still ends before the right one starts.
   bits.rank_only_grows(before.owned, left.limit(), right.start)
 }
 

@@ -59,8 +59,6 @@ pub proof fn payload_is_changed<K: TableKey, P: Plain>(
   claim every key: K {
     before.place_of(key) == at or identical(after.get(key), before.get(key))
   }
-
-  prove every key: K { after.place_of(key) == before.place_of(key) }
 }
 
 // A rebuild of `first` has reached `cut`, from the top. Each key from there up is now either in its
@@ -126,18 +124,6 @@ spec fn Slots.has_placed(self, before: Slots<K, P>, moving: Moving<K, P>, from: 
     }
 }
 
-proof fn empty_slots_are_passed<K: TableKey, P: Plain>(
-  first: Slots<K, P>,
-  now: Slots<K, P>,
-  cut: Int,
-  lower: Int,
-  waiting: [Moving<K, P>],
-) {
-  require now.is_rebuilding(first, cut, waiting), 0 <= lower <= cut
-  require every at in lower..cut { now.slots[at] is none and now.controls[at] == empty }
-  claim now.is_rebuilding(first, lower, waiting)
-}
-
 proof fn key_is_lifted<K: TableKey, P: Plain>(
   first: Slots<K, P>,
   before: Slots<K, P>,
@@ -155,9 +141,6 @@ proof fn key_is_lifted<K: TableKey, P: Plain>(
   claim after.is_rebuilding(first, lifted, waiting + [moving])
 
   slot_is_emptied(before, after, lifted)
-  all = waiting + [moving]
-  prove identical(all[waiting.size], moving)
-  prove every turn in 0..waiting.size { identical(all[turn], waiting[turn]) }
 }
 
 proof fn key_is_placed<K: TableKey, P: Plain>(
@@ -172,10 +155,6 @@ proof fn key_is_placed<K: TableKey, P: Plain>(
   require before.is_rebuilding(first, cut, waiting), 0 <= placed < waiting.size
   require after.has_placed(before, waiting[placed], cut), identical(rest, waiting.without(placed))
   claim after.is_rebuilding(first, cut, rest)
-
-  prove every turn in 0..waiting.size {
-    turn == placed or identical(rest[if turn < placed { turn } else { turn - 1 }], waiting[turn])
-  }
 }
 
 proof fn mirroring_undoes_itself(n: Size, width: Int) {
@@ -200,9 +179,6 @@ proof fn block_has_keys_of_step<K: TableKey, P: Plain>(
 
   claim every at: Int { has_bit(keys, at - start) == (table.step_of(at) == step) } by {
     mirroring_undoes_itself(step, width)
-    prove table.has_tag(at) == (table.key_at(at) is not none)
-    prove has_bit(keys, at - start) == (start <= at < start + walk_block and table.has_tag(at))
-    if table.key_at(at) is not none { mirroring_undoes_itself(at / walk_block, width) }
   }
 
   claim every bit in 0..64 { has_bit(keys, bit) == (table.step_of(start + bit) == step) }
