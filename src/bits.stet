@@ -110,7 +110,7 @@ pub fn RangeSet.ranks(self) -> Ranks {
   Ranks { words }
 }
 
-pub inline fn Ranks.count_before(self, position: Size) -> Size {
+pub inline fn Ranks.count_before(self, position: Size) -> Int {
   claim every set: RangeSet {
     if @are_of(set) { result == set.rank(position) }
   } by {
@@ -284,7 +284,7 @@ pub inline fn SparseSet.sweep(self) -> Sweep {
 }
 
 // A sweep returns each position once.
-pub inline fn SparseSet.next(self, edit sweep: Sweep) -> Size? {
+pub inline fn SparseSet.next(self, edit sweep: Sweep) -> Int? {
   spec was_ours = (old sweep).is_of(self)
 
   claim if was_ours and result is some(at) {
