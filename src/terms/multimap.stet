@@ -14,11 +14,11 @@ pub spec fn MultiMap.list(self, key: K) -> [V] {
 pub spec fn MultiMap.threshold(self) -> Int { @runs.max_waste_percent }
 
 pub spec fn MultiMap.has_nothing(self) -> Bool {
-  @slots.size == 0 and @value_count == 0 and every key: K { @list(key).size == 0 }
+  @key_count() == 0 and @value_count == 0 and every key: K { @list(key).size == 0 }
 }
 
 pub spec fn MultiMap.keeps_lists(self, before: MultiMap<K, V>) -> Bool {
-  @slots.size == before.slots.size
+  @key_count() == before.key_count()
     and @value_count == before.value_count
     and every key: K { identical(@list(key), before.list(key)) }
 }
@@ -32,7 +32,7 @@ pub spec fn MultiMap.changes_only(self, before: MultiMap<K, V>, key: K, values: 
 
 spec fn MultiMap.sets_list(self, before: MultiMap<K, V>, key: K, values: [V]) -> Bool {
   identical(@list(key), values)
-    and @slots.size == before.slots.size + Int(values.size > 0) - Int(before.list(key).size > 0)
+    and @key_count() == before.key_count() + Int(values.size > 0) - Int(before.list(key).size > 0)
     and every other: K {
       identical(other, key) or identical(@list(other), before.list(other))
     }
