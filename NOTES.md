@@ -17,5 +17,6 @@
 - Extending a key by no values doesn't add the key.
 - A list that shrinks to one value goes back into its slot.
 - `clear` frees the map's memory, and keeps its threshold, its seed and its count of compactions.
+- A compaction frees the array's spare memory only once half of the array can be freed.
 - `shrink_to_fit` never compacts: it leaves the shared array's waste to the threshold.
 - The order of `entries` can change when a key is added, or at `reserve` or `shrink_to_fit`.

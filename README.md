@@ -86,11 +86,23 @@ Adding keys is slower because growth moves whole slots, so call `reserve` if you
 bench/tags.stet times a whole index: a million items with three tags each, ten million lookups, a fifth of the items replaced, and a visit to every entry. That takes about 1.1 s and 54 MB with Int tags, and 2.2 s and 138 MB with Text tags. bench/unusual.stet times other uses, such as tiny maps and long keys.
 
 ## What's proved, and what's tested
-Three small parts are proved:
-- The step that decides whether to compact does so exactly when the counted waste is past the threshold, and otherwise changes nothing. That the count is right, and that the step runs whenever it should, is only tested.
-- Matching sixteen slots' control bytes at once picks the same slots as testing a byte at a time. Going through the slots that were picked is only tested.
-- The formula for a run's new capacity gives between one and two times its size.
+These are proved for any sequence of calls on a new map, with any threshold and seed:
+- **Order.** `get` returns just the values that were added to a key and not removed, in the order that they were added. Each removal takes out the values that it should, and returns what the table above says.
+- **Other keys.** No call on one key changes another key's values. Nor does a compaction, `reserve` or `shrink_to_fit` change any.
+- **Keys.** `has` is true exactly as long as a key has a value. `entries` gives each such key once, with its own values. `key_count` and `value_count` start at 0, and change by just what comes and goes.
+- **Waste.** `space().wasted` is the number of cells that no list owns, and no call leaves it past the threshold. The map only compacts when it's past, and that leaves none.
+- **Space.** A lone value owns no cells, and a longer list at most twice what it fills. A list that has room after it grows without moving.
+- **`clear`** leaves no keys, and keeps the threshold, the seed and the count of compactions.
+- **Short Texts.** A lookup compares only the copy in the slot, and no other Text has the same one.
 
-The rest is tested, including that values keep their order, that one list never alters another, and that a key goes with its last value. Generated and long random sequences of calls are compared with a plain list of pairs after each call. Text, integer, compound and callers' own keys are compared with a Map of Lists. Other tests check that runs never overlap, that colliding keys are found, and that a short Text can be read back from the copy in its slot, which is all that a lookup compares. Last, test/full_size.stet runs the built package on a million keys.
+The proofs stop at these points:
+- **They cover calls that return.** That no call panics or loops forever is only tested.
+- **A type of key has to be sound:** each lookup stands for exactly one key, and has that key's hash. The hash may be as bad as you like. That's proved of the integers, Bool, Char and Text, and of one sample each of a tuple, a record, a variant, a list and an array. Keys with their own lines for Hashed or TableKey are only tested, and the proofs don't apply if two keys that differ can match.
+- **`retain` is proved for a `keep` that has no effects.** That it asks about each value once, oldest first, is only tested.
+- **They say nothing of time, or of what's allocated.** That `reserve` makes enough room, and that a compaction, `shrink_to_fit` and `clear` give memory back, is only tested, by watching when the map next allocates. It's also only tested that keys are spread out, when the order of `entries` stays the same, and what `is_empty` says.
+
+The claims are in multimap.stet, and `stet prove --list-claims` lists them. They're about a map that `is_valid()`, which a new one is and every call keeps. Their terms are defined in src/terms/, and their lemmas are in src/proofs/. proved.stet shows that the built-in keys are sound.
+
+The tests check the same rules on real runs. Generated and long random sequences of every call are compared with a plain list of pairs after each one, on up to 48 keys, and with lists on both sides of 255 cells. Text, integer, compound and callers' own keys are compared with a Map of Lists. Last, test/full_size.stet runs the built package on a million keys.
 
 Indexes and arithmetic that the compiler can't prove safe are checked at run time. A record's id has 32 bits, so a map panics if more than 2^32 of its lists need a record at once. Those are the lists that have owned more than 255 cells, or have started past the array's first 2^32.
