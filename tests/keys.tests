@@ -74,3 +74,23 @@ Sku is TableKey {
 test "a caller's own type of key agrees with a Map" {
   expect_same_as_map(List.filled_by(900, n => Sku.from_lookup(u32(n))), 0)
 }
+
+// A caller's key whose lookups ignore case. It's Hashed as any `data` record is, which doesn't.
+data Login { name: Text }
+
+Login is TableKey {
+  Lookup = Str
+  fn lookup(self) -> Str { @name }
+  fn hash_lookup(key: Str, seed: u64) -> u64 { key.lower_ascii().hash(seed) }
+  fn matches(self, key: Str) -> Bool { @name.equals_no_case_ascii(key) }
+  fn from_lookup(key: Str) -> Login { Login { name: key } }
+}
+
+test "a key with its own lookup is still found after the table is rebuilt" {
+  var map = MultiMap<Login, Int>.new()
+  for n in 0..100 { map.append("Ann{n}", n) }
+  for n in 0..100 { map.append("ANN{n}", -n) }
+  map.shrink_to_fit()
+  expect map.key_count() == 100
+  for n in 0..100 { expect map.get("ann{n}") == [n, -n] }
+}
