@@ -1,6 +1,7 @@
 // The map's claims are about a valid map with a sound type of key. This file shows that real maps
 // meet those conditions. It's only here for its proofs, and users can't import it.
 
+import ./hashing { TableKey }
 import ./multimap { MultiMap, Percent }
 import ./src/digests
 import ./src/slots { is_sound_key, is_sound_lookup }
@@ -28,6 +29,20 @@ pub proof fn compound_keys_are_sound() {
   claim is_sound_key<(Text, Int)>(), is_sound_key<Shelf>(), is_sound_key<Label>()
   claim is_sound_key<List<u32>>(), is_sound_key<[u8; 4]>()
 }
+
+// It stands for a caller's key with its own lookup, whose hash has nothing to do with Hashed.
+pub data Seat { number: u32 }
+
+pub Seat is TableKey {
+  Lookup = u32
+  fn lookup(self) -> u32 { @number }
+  fn hash_lookup(key: u32, seed: u64) -> u64 { seed ^ key }
+  fn matches(self, key: u32) -> Bool { @number == key }
+  fn from_lookup(key: u32) -> Seat { Seat { number: key } }
+}
+
+// A line for TableKey only has to agree with itself.
+pub proof fn keys_with_their_own_lookups_are_sound() { claim is_sound_key<Seat>() }
 
 pub data Tagging { tag: Text, item: u32 }
 
