@@ -97,7 +97,7 @@ These are proved for any sequence of calls on a new map, with any threshold and 
 
 The proofs stop at these points:
 - **They cover calls that return.** That no call panics or loops forever is only tested.
-- **A type of key has to be sound:** each lookup stands for exactly one key, and has that key's hash. The hash may be as bad as you like. That's proved of the integers, Bool, Char and Text, and of one sample each of a tuple, a record, a variant, a list and an array. Keys with their own lines for Hashed or TableKey are only tested, and the proofs don't apply if two keys that differ can match.
+- **A type of key has to be sound:** each lookup stands for exactly one key, and has that key's hash. The hash may be as bad as you like. That's proved of the integers, Bool, Char and Text, and of one sample each of a tuple, a record, a variant, a list, an array and a key with its own line for TableKey. It isn't checked of your own line, and the proofs don't apply if two keys that differ can match. A key that ignores case is only tested.
 - **`retain` is proved for a `keep` that has no effects.** That it asks about each value once, oldest first, is only tested.
 - **They say nothing of time, or of what's allocated.** That `reserve` makes enough room, and that a compaction, `shrink_to_fit` and `clear` give memory back, is only tested, by watching when the map next allocates. It's also only tested that keys are spread out, when the order of `entries` stays the same, and what `is_empty` says.
 

@@ -19,14 +19,16 @@ pub trait Hashed reads { hash(self, seed: u64) -> u64 uses nothing }
 
 // Lets a key be looked up by a borrow of it, so that a Str finds a Text without being copied. Every
 // Hashed type that can be stored and compared meets this trait, with no line of its own. In a line
-// of your own, `hash_lookup` has to give the same hash as Hashed does for the stored key.
+// of your own, all the lookups that match one key must have the same hash, and `lookup` has to give
+// one of them. The map then hashes the key by `hash_lookup` alone.
 pub trait TableKey: Hashed + Owned + Copy + Equal + Digested {
   type Lookup
-  lookup(self) -> Self.Lookup uses nothing  // For callers that are generic in the key.
+  lookup(self) -> Self.Lookup uses nothing
   hash_lookup(key: Self.Lookup, seed: u64) -> u64 uses nothing
   matches(self, key: Self.Lookup) -> Bool uses nothing
   from_lookup(key: Self.Lookup) -> Self uses nothing
   internal text_to_digest(_key: Self.Lookup) -> Str uses nothing { "" }
+  internal hash_stored(self, seed: u64) -> u64 uses nothing { Self.hash_lookup(@lookup(), seed) }
 }
 
 Text is TableKey {
@@ -44,6 +46,7 @@ every other Hashed is TableKey {
   fn hash_lookup(key: Self, seed: u64) -> u64 { key.hash(seed) }
   fn matches(self, key: Self) -> Bool { self == key }
   fn from_lookup(key: Self) -> Self { key }
+  fn hash_stored(self, seed: u64) -> u64 { @hash(seed) }  // `lookup` would copy the key.
 }
 
 u8 is Hashed {

@@ -290,7 +290,7 @@ inline fn Slot.holds(self, key: K.Lookup, probe: Probe<K>) -> Bool {
 inline fn Slot.hash(self, seed: u64) -> u64 {
   claim if identical(@digest, digest_of(@key, seed)) { result == hash_of(@key, seed) }
 
-  K.hash_of_digest(@digest, seed) else spread(@key.hash(seed))
+  K.hash_of_digest(@digest, seed) else spread(@key.hash_stored(seed))
 }
 
 inline fn Slots.slot(self, at: Int) -> edit Slot<K, P> {

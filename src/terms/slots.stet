@@ -18,7 +18,7 @@ pub spec fn is_sound_lookup<K: TableKey>(lookup: K.Lookup, other: K, seed: u64) 
   key = K.from_lookup(lookup)
   digest = K.digest_of_text(K.text_to_digest(lookup), seed)
   other.matches(lookup) == identical(other, key)
-    and K.hash_lookup(lookup, seed) == key.hash(seed)
+    and K.hash_lookup(lookup, seed) == key.hash_stored(seed)
     and identical(digest, digest_of(key, seed))
     and (digest == digest_of(other, seed) or not identical(other, key))
     and (identical(other, key) or digest != digest_of(other, seed) or not K.is_whole_digest(digest))
@@ -117,7 +117,7 @@ spec fn digest_of<K: TableKey>(key: K, seed: u64) -> K.Digest {
 spec fn hash_of<K: TableKey>(key: K, seed: u64) -> u64 {
   opaque
 
-  K.hash_of_digest(digest_of(key, seed), seed) else spread(key.hash(seed))
+  K.hash_of_digest(digest_of(key, seed), seed) else spread(key.hash_stored(seed))
 }
 
 spec fn home_of(hash: u64, home_count: Size) -> Int {
