@@ -44,3 +44,14 @@ fn finds_itself<K: TableKey>(key: K, seed: u64) -> Bool {
     and K.from_lookup(key.lookup()) == key
     and K.hash_lookup(key.lookup(), seed) == key.hash(seed)
 }
+
+// A caller's hash that gives each key its own number, and has no use for a seed.
+data Color { number: u8 }
+
+Color is Hashed {
+  fn hash(self, _seed: u64) -> u64 { @number }
+}
+
+test "a part that ignores its seed doesn't hide the parts before it" {
+  expect all_differ([(1, Color { number: 7 }), (2, Color { number: 7 })])
+}
