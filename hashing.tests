@@ -31,8 +31,8 @@ test "the seed changes the hash" {
   expect Text.hash_lookup("tag", 1) != Text.hash_lookup("tag", 2)
 }
 
-fn all_differ<K: Hashed>(keys: [K]) -> Bool {
-  Set.of(keys.map(key => key.hash(0))).size == keys.size
+fn all_differ<K: Hashed>(keys: [K], seed: u64 = 0) -> Bool {
+  Set.of(keys.map(key => key.hash(seed))).size == keys.size
 }
 
 test "a key is found by its own lookup" (text: Text, narrow: u32, wide: u64, seed: u64) {
@@ -54,4 +54,41 @@ Color is Hashed {
 
 test "a part that ignores its seed doesn't hide the parts before it" {
   expect all_differ([(1, Color { number: 7 }), (2, Color { number: 7 })])
+}
+
+// The ways in which a caller's hash might use its seed. Each tells a part's numbers apart.
+type Style = ignores | xors | adds(factor: u64) | rotates(bits: u8) | passes_on
+
+data Part { style: Style, number: u64 }
+
+Part is Hashed {
+  fn hash(self, seed: u64) -> u64 {
+    match @style {
+      :ignores => @number
+      :xors => seed ^ @number
+      :adds(factor) => seed *% factor +% @number
+      :rotates(bits) => seed.rotate_left(bits % 64) ^ @number
+      :passes_on => @number.hash(seed)
+    }
+  }
+}
+
+data Boxed { part: Part }
+type Either = left(Part, Part) | right(Part, Part)
+
+test "compound keys differ if their parts do, however those use the seed" (
+  first: Style,
+  second: Style,
+  seed: u64,
+) {
+  pairs = List.filled_by(
+    64,
+    n => (Part { style: first, number: u64(n / 8) }, Part { style: second, number: u64(n % 8) }),
+  )
+
+  expect all_differ(pairs, seed)
+  expect all_differ(pairs.map(((a, b)) => (a, Boxed { part: b })), seed)
+  expect all_differ(pairs.map(((a, b)) => [a, b]), seed)
+  expect all_differ(pairs.flat_map(((a, b)) => [[a, b].list(), [a, b, b].list()].list()), seed)
+  expect all_differ(pairs.flat_map(((a, b)) => [Either.left(a, b), :right(a, b)].list()), seed)
 }
