@@ -13,8 +13,8 @@ import type_parts { Array }
 
 import ./src/digests { Digested }
 
-// Values that are equal must have equal hashes. To hash several parts, pass each part's hash as the
-// seed of the next.
+// Values that are equal must have equal hashes. A hash may ignore its seed, but the ones here all
+// use theirs, so to hash several such parts, pass each one's hash as the seed of the next.
 pub trait Hashed reads { hash(self, seed: u64) -> u64 uses nothing }
 
 // Lets a key be looked up by a borrow of it, so that a Str finds a Text without being copied. Every
@@ -108,7 +108,7 @@ Array<T: Hashed, n> is Hashed {
 every record of Hashed is Hashed {
   fn hash(self, seed: u64) -> u64 {
     var state = seed
-    for part in Self { state = self[part].hash(state) }
+    for part in Self { state = add_part(state, self[part].hash(seed)) }
     state
   }
 }
@@ -126,7 +126,7 @@ every variant of Hashed is Hashed {
     match self {
       for case(values) => {
         var state = mix(seed, u64(case.index))
-        for part in case { state = values[part].hash(state) }
+        for part in case { state = add_part(state, values[part].hash(seed)) }
         state
       }
     }
@@ -140,9 +140,13 @@ fn mix(state: u64, word: u64) -> u64 {
   (both *% splitmix.increment) ^ both.mul_high(splitmix.increment)
 }
 
+// A part's hash may be a caller's, so it isn't trusted to carry the state or to be well mixed. The
+// rotation keeps it from canceling a state that was made from the same values.
+fn add_part(state: u64, hash: u64) -> u64 { mix(state.rotate_left(23), hash) }
+
 fn hash_items<T: Hashed>(items: [T], seed: u64) -> u64 {
   var state = mix(seed, u64(items.size))
-  for item in items { state = item.hash(state) }
+  for item in items { state = add_part(state, item.hash(seed)) }
   state
 }
 
