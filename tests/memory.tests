@@ -59,3 +59,14 @@ test "clear gives back the slots and the shared array" {
   expect bytes_to_add_keys(edit map, first: 0, count: 1000) == for_keys
   expect bytes_to_add_list(edit map, key: 0) == for_list
 }
+
+// Each time that it allocates, it also moves every key.
+test "reserving room for a large batch before each small one seldom grows the table" {
+  var map = MultiMap<Int, Int>.new(), growths = 0
+  for key in 0..1000 {
+    growths += Int(sim.bytes_allocated(() => map.reserve(1000)) > 0)
+    map.append(key, key)
+  }
+
+  expect growths <= 25
+}
