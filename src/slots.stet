@@ -158,11 +158,13 @@ inline fn Slots.is_in_full_group(self, at: Int) -> Bool {
   before + after >= lane_count
 }
 
-// Makes sure that `more` keys can be inserted without a rebuild. A rebuild leaves room for half as
-// many keys again, so its cost is constant per key.
+// Makes sure that `more` keys can be inserted without a rebuild.
 pub inline fn Slots.reserve(edit self, more: Size) {
   claim @room >= more
   claim if (old self).is_valid() { @is_valid() and @keeps_keys(old self) }
+
+  // After a rebuild, the same request can't cause another until half as many keys again are added.
+  claim if more <= old @room { identical(self, old self) } else { @room - more + 1 >= @size / 2 }
 
   if more > @room {
     @rebuild(max(max(@capacity, min_capacity), @size + max(more, @size / 2)))
