@@ -18,5 +18,6 @@
 - A list that shrinks to one value goes back into its slot.
 - `clear` frees the map's memory, and keeps its threshold, its seed and its count of compactions.
 - A compaction frees the array's spare memory only once half of the array can be freed.
+- When `reserve` grows the table, it also leaves room for about half as many keys as the map already has.
 - `shrink_to_fit` never compacts: it leaves the shared array's waste to the threshold.
 - The order of `entries` can change when a key is added, or at `reserve` or `shrink_to_fit`.

@@ -167,7 +167,8 @@ pub inline fn Slots.reserve(edit self, more: Size) {
   claim if more <= old @room { identical(self, old self) } else { @room - more + 1 >= @size / 2 }
 
   if more > @room {
-    @rebuild(max(max(@capacity, min_capacity), @size + max(more, @size / 2)))
+    spare = max(@size / 2 - 1, 0)
+    @rebuild(max(max(@capacity, min_capacity), @size + more + spare))
   }
 }
 
