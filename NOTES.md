@@ -4,6 +4,8 @@
 - **What is "wasted space", and in what unit is the threshold?** Taken here as the cells of the shared array that belong to no run, as a percentage of that array. The spare room at a run's end isn't counted, since a low threshold would then make every append relocate a list. That room has its own bound, in rule 6.
 - **May a caller force a compaction?** SPEC.md says "only when wasted space passes the caller's threshold", so there's no `compact` call. A caller lowers the threshold instead.
 - **May values own memory?** Taken as no. Values are plain data, such as ids, so that runs move by copying memory. Keys may own memory, as Text does.
+- **Should it be quick to take any key and remove it, over and over?** Taken as no, since SPEC.md doesn't ask for it. Through `entries` it's quadratic, which would be about ten minutes for a million keys. The alternative is a call that removes the next key and remembers where it stopped.
+- **Should the table make up for a caller's poor hash?** Taken as only by one multiplication, to keep lookups short. With a bare id as the hash, 300,000 multiples of 832,040 take 40 s, though round strides such as 1,000 and 65,536 are fine. The alternative is a full mix in every lookup whose key isn't a Text.
 
 ## Rules that must always hold
 1. I get back exactly the values that I added to a key and haven't removed, as one slice, in the order that I added them.

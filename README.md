@@ -68,6 +68,8 @@ fn main() {
 }
 ```
 
+A poor hash only costs time, but it can cost a lot. Return `@id.hash(seed)` and not the bare id, since some evenly spaced numbers would crowd into a few slots.
+
 ## Speed
 These are nanoseconds a call on one machine, with a million lone values and a hundred lists of about 10,000, beside a `Map<K, List<u32>>`. To measure yours: `stet build bench/main.stet -o tmp/bench && tmp/bench`.
 
@@ -79,9 +81,11 @@ These are nanoseconds a call on one machine, with a million lone values and a hu
 | Append to a long list | 12 | 13 | 17 | 17 |
 | Add a new key | 50 | 47 | 137 | 83 |
 
-Adding keys is slower because growth moves whole slots, so call `reserve` if you know the count. A new Int key then takes 20 ns, and a million of them peak at 21 MB. Without `reserve` they peak at 26 MB.
+Adding keys is slower because growth moves whole slots, so call `reserve` if you know the count. A new Int key then takes 20 ns, and a million of them peak at 21 MB. Without `reserve` they peak at 26 MB. `shrink_to_fit` takes that to about 50 MB while it moves them, and so can a long turnover of keys.
 
 `remove` has to scan the key's list from its start. If you add values in order, as with rising ids, it's quicker on a long list to find the position with `get(key).partition_point(…)` and call `remove_at`.
+
+`entries` starts its search from the same slot each time, and goes past the empty ones. So taking its first key and removing it, over and over, takes quadratic time: about a second for 40,000 keys. Collect the keys in one pass, and then remove them.
 
 bench/tags.stet times a whole index: a million items with three tags each, ten million lookups, a fifth of the items replaced, and a visit to every entry. That takes about 1.1 s and 54 MB with Int tags, and 2.2 s and 138 MB with Text tags. bench/unusual.stet times other uses, such as tiny maps and long keys.
 
@@ -97,9 +101,9 @@ These are proved for any sequence of calls on a new map, with any threshold and 
 
 The proofs stop at these points:
 - **They cover calls that return.** That no call panics or loops forever is only tested.
-- **A type of key has to be sound:** each lookup stands for exactly one key, and has that key's hash. The hash may be as bad as you like. That's proved of the integers, Bool, Char and Text, and of one sample each of a tuple, a record, a variant, a list, an array and a key with its own line for TableKey. It isn't checked of your own line, and the proofs don't apply if two keys that differ can match. A key that ignores case is only tested.
+- **A type of key has to be sound:** each lookup stands for exactly one key, and has that key's hash. The hash may be as bad as you like. That's proved of the integers, Bool, Char and Text, and of one sample each of a tuple, a record, a variant, a list, an array and a key with its own line for TableKey. Nothing checks that your own line is sound. The proofs don't apply if two keys that differ can match, as when a key ignores case, so that's only tested.
 - **`retain` is proved for a `keep` that has no effects.** That it asks about each value once, oldest first, is only tested.
-- **They say nothing of time, or of what's allocated.** That `reserve` makes enough room, and that a compaction, `shrink_to_fit` and `clear` give memory back, is only tested, by watching when the map next allocates. It's also only tested that keys are spread out, when the order of `entries` stays the same, and what `is_empty` says.
+- **They say nothing of time, or of what's allocated.** That `reserve` makes enough room and seldom grows the table, and that a compaction, `shrink_to_fit` and `clear` give memory back, is only tested, by watching when the map next allocates. It's also only tested that keys are spread out, when the order of `entries` stays the same, and what `is_empty` says.
 
 The claims are in multimap.stet, and `stet prove --list-claims` lists them. They're about a map that `is_valid()`, which a new one is and every call keeps. Their terms are defined in src/terms/, and their lemmas are in src/proofs/. proved.stet shows that the built-in keys are sound.
 
