@@ -1,25 +1,32 @@
 # Notes
 
 ## Open questions
-- **What is "wasted space", and in what unit is the threshold?** Taken here as the cells of the shared array that belong to no run, as a percentage of that array. The spare room at a run's end isn't counted, since a low threshold would then make every append relocate a list. That room has its own bound, in rule 6.
-- **May a caller force a compaction?** SPEC.md says "only when wasted space passes the caller's threshold", so there's no `compact` call. A caller lowers the threshold instead.
-- **May values own memory?** Taken as no. Values are plain data, such as ids, so that runs move by copying memory. Keys may own memory, as Text does.
-- **Should it be quick to take any key and remove it, over and over?** Taken as no, since SPEC.md doesn't ask for it. Through `entries` it's quadratic, which would be about ten minutes for a million keys. The alternative is a call that removes the next key and remembers where it stopped.
-- **Should the table make up for a caller's poor hash?** Taken as only by one multiplication, to keep lookups short. With a bare id as the hash, 300,000 multiples of 832,040 take 40 s, though round strides such as 1,000 and 65,536 are fine. The alternative is a full mix in every lookup whose key isn't a Text.
+- **Should a sweep's compaction give memory back, as other compactions do?** Taken as only when no list is left. Freeing part of the shared array copies the lists that remain, and a sweep is to make no copy of them. The memory goes back at the next compaction that isn't a sweep's, or at `shrink_to_fit`. The alternative raises a sweep's peak by up to half of the array.
 
 ## Rules that must always hold
-1. I get back exactly the values that I added to a key and haven't removed, as one slice, in the order that I added them.
+1. I get back exactly the values that I added to a key and haven't removed, as one slice, in the order that I added them. A value that I replace in a sweep gives its position to its replacement.
 2. Nothing that I do to one key changes another key's values.
 3. A key is there exactly as long as it has a value.
 4. The table compacts only when wasted space passes my threshold, and no call leaves it past that.
 5. A key with one value takes no space in the shared array, and a list that has room after it grows without moving.
 6. A list never holds on to more than twice the space that its values need.
+7. A sweep asks me about everything exactly once, and afterwards each key has exactly the values that I kept or put in their place, in their old order.
+8. A sweep compacts once at most, and only when the waste that it leaves would pass my threshold.
 
 ## Other rules
+- Wasted space is the cells of the shared array that belong to no list, as a percentage of that array. The spare room at a list's end isn't waste, and has its own bound in rule 6.
+- No call forces a compaction. A caller lowers the threshold instead.
+- Values are plain data, and needn't be ordered. Keys may own memory, and a visit or a sweep gives them in their own type.
+- No call takes the next key. A sweep of the keys is the way to empty a map entry by entry.
+- A caller's hash is mixed by one multiplication and no more, however poor it is.
 - Extending a key by no values doesn't add the key.
 - A list that shrinks to one value goes back into its slot.
 - `clear` frees the map's memory, and keeps its threshold, its seed and its count of compactions.
-- A compaction frees the array's spare memory only once half of the array can be freed.
+- A compaction frees the array's spare memory only once half of the array can be freed. A sweep's compaction frees it only if no list is left.
 - When `reserve` grows the table, it also leaves room for about half as many keys as the map already has.
 - `shrink_to_fit` never compacts: it leaves the shared array's waste to the threshold.
-- The order of `entries` can change when a key is added, or at `reserve` or `shrink_to_fit`.
+- The order of `entries` can change when a key is added, or at `reserve` or `shrink_to_fit`. A sweep leaves the remaining keys in their order.
+- A sweep of the values asks about one key's values in a row, oldest first, and never about a replacement. It doesn't sort or merge values.
+- A sweep reports how many values it removed and how many keys disappeared. A replacement isn't a removal.
+- A sweep compacts after its last answer, if at all. One that removes nothing leaves the shared array's cells, waste and count of compactions as they were.
+- A sweep copies no keys or lists, and takes time in proportion to the table's size plus the shared array's, at every threshold.
