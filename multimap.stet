@@ -249,11 +249,7 @@ pub fn MultiMap.remove_key(edit self, key: K.Lookup) -> ignorable Size {
   }
 
   at = @find(key) else return 0
-  count = @values_at(at).size
-  if @slots.payload(at) is :run(run) { @runs.close(run) }
-  @slots.remove(at)
-  @value_count -= count
-  proof if was_valid { one_list_is_changed(old self, self, changed) }
+  count = @remove_key_at(at)
   @compact_if_due()
   count
 }
@@ -277,6 +273,7 @@ pub fn MultiMap.retain(edit self, key: K.Lookup, keep: fn(V) -> Bool) {
       var run = copy before
       @value_count -= @runs.retain(edit run, keep)
       @settle(at, run, proof_only(old self))
+      @compact_if_due()
     }
   }
 }
@@ -348,21 +345,36 @@ fn MultiMap.remove_value(edit self, at: Int, index: Int) {
     :run(before) => {
       var run = copy before
       @runs.remove_at(edit run, index)
-      prove identical(@shortened_key(old self, at, run), (old self).valid_key_at(at))
+      prove identical(@shortened_key(old self, at, run), (old self).sound_key_at(at))
       @settle(at, run, proof_only(old self))
+      @compact_if_due()
     }
   }
 
   @value_count -= 1
 }
 
+// Returns how many values the key had. It may leave a compaction due.
+inline fn MultiMap.remove_key_at(edit self, at: Int) -> ignorable Size {
+  claim if (old self).sound_key_at(at) is some(key) {
+    @is_sound() and result == (old self).list(key).size and @changes_only(old self, key, [])
+  }
+
+  count = @values_at(at).size
+  if @slots.payload(at) is :run(run) { @runs.close(run) }
+  @slots.remove(at)
+  @value_count -= count
+  proof if (old self).sound_key_at(at) is some(key) { one_list_is_changed(old self, self, key) }
+  count
+}
+
 // Stores a run that has lost values, and frees what it no longer needs. A last value goes back to
-// the slot.
+// the slot. It may leave a compaction due.
 fn MultiMap.settle(edit self, at: Int, run: Run, before: ProofOnly<MultiMap<K, V>>) {
   spec shortened = (old self).shortened_key(before, at, run)
 
   claim if shortened is some(key) {
-    @is_valid() and @sets_list(before, key, (old @runs).list(run))
+    @is_sound() and @sets_list(before, key, (old @runs).list(run))
   }
 
   match @runs.values(run) {
@@ -393,8 +405,6 @@ fn MultiMap.settle(edit self, at: Int, run: Run, before: ProofOnly<MultiMap<K, V
     )
     one_list_is_changed(before, self, key)
   }
-
-  @compact_if_due()
 }
 
 inline fn MultiMap.compact_if_due(edit self) {

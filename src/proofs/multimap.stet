@@ -133,9 +133,9 @@ proof fn one_list_is_changed<K: TableKey, V: Plain>(
   }
 }
 
-// The key in a slot, if all that has happened to a valid map is that the key's run became `run`.
+// The key in a slot, if all that has happened to a sound map is that the key's run became `run`.
 spec fn MultiMap.shortened_key(self, before: MultiMap<K, V>, at: Int, run: Run) -> K? {
-  key = try before.valid_key_at(at)
+  key = try before.sound_key_at(at)
   was = try before.run_of(key)
   is_only_change = identical(@slots, before.slots) and @runs.replaces(before.runs, was, run)
   if is_only_change and @runs.holds(run) { key } else { none }

@@ -96,6 +96,10 @@ spec fn MultiMap.valid_key_at(self, at: Int) -> K? {
   if @is_valid() { @slots.key_at(at) } else { none }
 }
 
+spec fn MultiMap.sound_key_at(self, at: Int) -> K? {
+  if @is_sound() { @slots.key_at(at) } else { none }
+}
+
 pub spec fn Entries.is_valid(self) -> Bool { @map.is_valid() and @map.slots.is_walked_by(@walk) }
 
 pub spec fn Entries.will_visit(self, key: K) -> Bool {
