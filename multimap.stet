@@ -278,6 +278,24 @@ pub fn MultiMap.retain(edit self, key: K.Lookup, keep: fn(V) -> Bool) {
   }
 }
 
+// How many values a sweep removed, and how many keys disappeared.
+pub data Removed { values: Size, keys: Size }
+
+// Asks `keep` once about each key and its values, and removes the keys for which it returns false.
+// The keys come in no particular order. It compacts once at most, after the last answer.
+pub fn MultiMap.sweep_keys(edit self, keep: fn(K, [V]) -> Bool) -> ignorable Removed {
+  (values, keys) = (@value_count, @key_count())
+
+  // In the order of `entries`, so that it's quick for `keep` to add the keys to another map.
+  var walk = Walk {}
+  while @slots.next_position(edit walk) is some(at) {
+    if not keep(@slots.key(at), @values_at(at)) { @remove_key_at(at) }
+  }
+
+  @compact_if_due(may_copy: false)
+  Removed { values: values - @value_count, keys: keys - @key_count() }
+}
+
 // Removes every key, and frees the map's memory.
 pub fn MultiMap.clear(edit self) {
   claim @has_nothing() and @runs.cell_count() == 0
@@ -407,11 +425,11 @@ fn MultiMap.settle(edit self, at: Int, run: Run, before: ProofOnly<MultiMap<K, V
   }
 }
 
-inline fn MultiMap.compact_if_due(edit self) {
+inline fn MultiMap.compact_if_due(edit self, may_copy: Bool = true) {
   claim if (old self).is_sound() { @is_valid() and @keeps_lists(old self) }
   claim if (old self).is_within_threshold() { identical(self, old self) }
 
-  if @runs.compact_if_due() is some(moves) {
+  if @runs.compact_if_due(may_copy) is some(moves) {
     proof if (old self).is_sound() { records_differ(old self) }
     @follow(moves)
     proof if (old self).is_sound() { lists_are_moved(old self, self, moves) }

@@ -212,8 +212,9 @@ pub fn Runs.close(edit self, run: Run) {
 pub type Moves { ranks: Ranks, owned: ProofOnly<RangeSet> }
   claim @ranks.are_of(@owned)
 
-// Returns none if it didn't compact.
-pub inline fn Runs.compact_if_due(edit self) -> Moves? {
+// Returns none if it didn't compact. Unless it `may_copy`, it keeps any memory that it could only
+// free by copying the runs to a smaller array.
+pub inline fn Runs.compact_if_due(edit self, may_copy: Bool = true) -> Moves? {
   // At or under the threshold, nothing changes.
   claim if 100 * old @reserved >= (100 - old @max_waste_percent) * old @cells.size {
     result is none and identical(self, old self)
@@ -223,7 +224,7 @@ pub inline fn Runs.compact_if_due(edit self) -> Moves? {
 
   claim if (old self).is_valid() and result is some(moves) { @is_compacted_from(old self, moves) }
 
-  if @wasted() * 100 > @cells.size * @max_waste_percent { @compact() } else { none }
+  if @wasted() * 100 > @cells.size * @max_waste_percent { @compact(may_copy) } else { none }
 }
 
 pub inline fn Runs.follow(edit self, edit run: Run, moves: Moves) {
@@ -313,7 +314,7 @@ fn Runs.make_room(edit self, edit extent: Extent, size: Size) {
 
 // Slides the runs together. They keep their spare room, or else each one's next value would
 // relocate it, and soon bring on another compaction.
-fn Runs.compact(edit self) -> Moves {
+fn Runs.compact(edit self, may_copy: Bool) -> Moves {
   spec was_valid = (old self).is_valid()
 
   claim if was_valid { @is_compacted_from(old self, result) }
@@ -329,7 +330,7 @@ fn Runs.compact(edit self) -> Moves {
   proof bits.rank_over_present(@owned, 0, end)
 
   // Freeing memory copies the array, so it waits until half can be freed.
-  if end <= @peak / 2 { @free_spare_cells() }
+  if end <= @peak / 2 and (may_copy or end == 0) { @free_spare_cells() }
   moves
 }
 

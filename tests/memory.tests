@@ -70,3 +70,28 @@ test "reserving room for a large batch before each small one seldom grows the ta
 
   expect growths <= 25
 }
+
+// Makes 200 lists, with keys that are too long to be kept in a slot alone.
+fn long_keys_and_lists() -> MultiMap<Text, Int> {
+  var map = MultiMap<Text, Int>.new(max_waste_percent: 0)
+  for key in 0..200 { map.extend("{key}".pad_start(500), List.filled(100, key)) }
+  map
+}
+
+// A compaction takes two bits for each cell, which is a fraction of a byte.
+test "a sweep copies no keys or lists, even when it compacts" {
+  var map = long_keys_and_lists()
+  (cells, kept) = (map.space().cells, each(0, 20, 100, 199, 200))
+  bytes = sim.bytes_allocated(() => { map.sweep_keys((_, values) => values[0] < kept) })
+  expect map.key_count() == kept and bytes <= if kept == 200 { 0 } else { cells / 3 }
+}
+
+test "the memory that a sweep keeps goes back at the next compaction, or with the last list" {
+  var map = MultiMap<Int, Int>.new(max_waste_percent: 0)
+  for key in 0..8 { map.extend(key, long_list) }
+  (kept, compacts_again) = each((0, false), (2, false), (2, true))
+  map.sweep_keys((key, _) => key < kept)
+  if compacts_again { map.remove_key(0) }
+  asked_again = bytes_to_add_list(edit map, key: 8) >= long_list.size * value_bytes
+  expect asked_again == (kept == 0 or compacts_again)
+}
