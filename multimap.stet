@@ -281,6 +281,20 @@ pub fn MultiMap.retain(edit self, key: K.Lookup, keep: fn(V) -> Bool) {
 // How many values a sweep removed, and how many keys disappeared.
 pub data Removed { values: Size, keys: Size }
 
+// Asks `answer` once about each value, with its key. It returns none to remove the value, or else
+// the value to put in its place. A key's values come in a row, oldest first, and the keys come in
+// no particular order. It compacts once at most, after the last answer.
+pub fn MultiMap.sweep_values(edit self, answer: fn(K, V) -> V?) -> ignorable Removed {
+  (values, keys) = (@value_count, @key_count())
+
+  // In the order of `entries`, so that it's quick for `answer` to add the keys to another map.
+  var walk = Walk {}
+  while @slots.next_position(edit walk) is some(at) { @sweep_values_at(at, answer) }
+
+  @compact_if_due(may_copy: false)
+  Removed { values: values - @value_count, keys: keys - @key_count() }
+}
+
 // Asks `keep` once about each key and its values, and removes the keys for which it returns false.
 // The keys come in no particular order. It compacts once at most, after the last answer.
 pub fn MultiMap.sweep_keys(edit self, keep: fn(K, [V]) -> Bool) -> ignorable Removed {
@@ -370,6 +384,25 @@ fn MultiMap.remove_value(edit self, at: Int, index: Int) {
   }
 
   @value_count -= 1
+}
+
+// It may leave a compaction due.
+inline fn MultiMap.sweep_values_at(edit self, at: Int, answer: fn(K, V) -> V?) {
+  match @slots.payload(at) {
+    :lone([value]) => {
+      if answer(@slots.key(at), value) is some(replacement) {
+        @slots.payload(at) = :lone([replacement])
+      } else {
+        @remove_key_at(at)
+      }
+    }
+    :run(before) => {
+      var run = copy before
+      key = @slots.key(at)
+      @value_count -= @runs.rewrite(edit run, value => answer(key, value))
+      @settle(at, run, proof_only(old self))
+    }
+  }
 }
 
 // Returns how many values the key had. It may leave a compaction due.

@@ -182,6 +182,28 @@ inline fn move_to_front<V: Plain>(edit values: [V], keep: fn(V) -> Bool) -> Size
   kept
 }
 
+// Puts each value's answer in its place, and returns how many it removed because they had none.
+// Follow it with `trim` or `close`.
+pub inline fn Runs.rewrite(edit self, edit run: Run, answer: fn(V) -> V?) -> Size {
+  extent = @extent(run)
+  kept = answers_to_front(edit @cells[extent.start..extent.start + extent.size], answer)
+  @update(edit run, Extent { ..extent, size: kept })
+  extent.size - kept
+}
+
+// Returns how many values had an answer.
+inline fn answers_to_front<V: Plain>(edit values: [V], answer: fn(V) -> V?) -> Size {
+  var kept = 0
+  for index in 0..values.size {
+    if answer(values[index]) is some(replacement) {
+      values[kept] = replacement
+      kept += 1
+    }
+  }
+
+  kept
+}
+
 // Gives up some of a run's spare room, if it's less than half full. An empty run is closed instead.
 pub fn Runs.trim(edit self, edit run: Run) {
   require not @values(run).is_empty()

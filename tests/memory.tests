@@ -71,10 +71,13 @@ test "reserving room for a large batch before each small one seldom grows the ta
   expect growths <= 25
 }
 
-// Makes 200 lists, with keys that are too long to be kept in a slot alone.
+// Makes 200 lists and 200 lone values, with keys that are too long to be kept in a slot alone.
 fn long_keys_and_lists() -> MultiMap<Text, Int> {
   var map = MultiMap<Text, Int>.new(max_waste_percent: 0)
-  for key in 0..200 { map.extend("{key}".pad_start(500), List.filled(100, key)) }
+  for key in 0..400 {
+    map.extend("{key}".pad_start(500), List.filled(if key < 200 { 100 } else { 1 }, key % 200))
+  }
+
   map
 }
 
@@ -82,8 +85,16 @@ fn long_keys_and_lists() -> MultiMap<Text, Int> {
 test "a sweep copies no keys or lists, even when it compacts" {
   var map = long_keys_and_lists()
   (cells, kept) = (map.space().cells, each(0, 20, 100, 199, 200))
-  bytes = sim.bytes_allocated(() => { map.sweep_keys((_, values) => values[0] < kept) })
-  expect map.key_count() == kept and bytes <= if kept == 200 { 0 } else { cells / 3 }
+  by_key = each(true, false)
+  bytes = sim.bytes_allocated(() => {
+    if by_key {
+      map.sweep_keys((_, values) => values[0] < kept)
+    } else {
+      map.sweep_values((_, value) => if value < kept { value + 1 } else { none })
+    }
+  })
+
+  expect map.key_count() == 2 * kept and bytes <= if kept == 200 { 0 } else { cells / 3 }
 }
 
 test "the memory that a sweep keeps goes back at the next compaction, or with the last list" {
