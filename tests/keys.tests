@@ -6,6 +6,7 @@ import multimap/hashing { Hashed, TableKey }
 // There are enough keys for the table to grow many times. A few of them get most of the values, so
 // that their lists need records.
 fn expect_same_as_map<K: TableKey + Key>(keys: [K], seed: u64) {
+  has_sweeps = each(false, true)
   var map = MultiMap<K, Int>.new(seed: seed), plain = Map<K, List<Int>>(), rng = random.new(seed)
   for turn in 0..6000 {
     key = keys[rng.below(if turn % 2 == 0 { keys.size } else { 3 })]
@@ -21,12 +22,29 @@ fn expect_same_as_map<K: TableKey + Key>(keys: [K], seed: u64) {
 
     expect map.get(key.lookup()) == plain[key]
     if turn % 1500 == 1499 {
+      if has_sweeps { sweep_both(edit map, edit plain, dropped: keys[turn / 1500]) }
       plain.retain((_, values) => not values.is_empty())
       expect map.key_count() == plain.size and map.entries().count() == plain.size
       expect map.entries().all(entry => entry.values == plain[entry.key])
       expect keys.all(each_key => map.has(each_key.lookup()) == plain.has(each_key))
       map.shrink_to_fit()
     }
+  }
+}
+
+fn sweep_both<K: TableKey + Key>(
+  edit map: MultiMap<K, Int>,
+  edit plain: Map<K, List<Int>>,
+  dropped: K,
+) {
+  map.sweep_keys((key, values) => key != dropped and values.size != 3)
+  for key, edit values in plain {
+    if key == dropped or values.size == 3 { values.clear() }
+  }
+
+  map.sweep_values((key, value) => if value % 7 == 0 { none } else { value + plain[key].size })
+  for _, edit values in plain {
+    values = values.filter(value => value % 7 != 0).map(value => value + values.size)
   }
 }
 

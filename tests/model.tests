@@ -1,6 +1,6 @@
 // Compares the package, as a user sees it, with a plain list of pairs.
-import multimap { MultiMap, Percent, Space }
-import random
+import multimap { MultiMap, Percent, Removed, Space }
+import random { Rng }
 
 // With few keys and values, steps often meet the same ones. Many keys fill three groups of slots.
 const few_keys = 9
@@ -19,6 +19,17 @@ table Edge      | size: Int {
   overflows_255 | 256
 }
 
+// What a sweep's function answers. Each rule goes by both the key and the values.
+data ValueRule { keep_below: Item, shift: Item, is_sparing: Bool }
+data KeyRule { keep_below: Item }
+
+fn ValueRule.answer(self, key: Int, value: Int) -> Int? {
+  if @is_sparing and key % 3 != @shift % 3 { return value }
+  if (key + value) % 12 < @keep_below { (value + @shift) % 13 } else { none }
+}
+
+fn KeyRule.keeps(self, key: Int, values: [Int]) -> Bool { (key + values.sum()) % 12 < @keep_below }
+
 type Step =
   | append(Tag, Item)
   | extend(Tag, List<Item>)
@@ -27,6 +38,8 @@ type Step =
   | remove_at(Tag, Position)
   | remove_key(Tag)
   | keep_below(Tag, Item)
+  | sweep_values(ValueRule)
+  | sweep_keys(KeyRule)
   | reserve(Item)
   | shrink_to_fit
   | set_threshold(Percent)
@@ -42,6 +55,7 @@ fn Step.among(self, key_count: Int) -> Step {
     :remove_at(key, index) => :remove_at(key % key_count, index)
     :remove_key(key) => :remove_key(key % key_count)
     :keep_below(key, limit) => :keep_below(key % key_count, limit)
+    :sweep_values(_) | :sweep_keys(_) => self
     :reserve(_) | :shrink_to_fit | :set_threshold(_) | :clear => self
   }
 }
@@ -77,6 +91,15 @@ fn Model.apply(edit self, step: Step) -> Int? {
       return count
     }
     :keep_below(key, limit) => @pairs.retain(pair => pair.key != key or pair.value < limit)
+    :sweep_values(rule) => {
+      @pairs = @pairs.filter_map(pair => {
+        Pair { key: pair.key, value: try rule.answer(pair.key, pair.value) }
+      })
+    }
+    :sweep_keys(rule) => {
+      kept = Set.of(List.filled_by(many_keys, key => key).filter(key => rule.keeps(key, @get(key))))
+      @pairs.retain(pair => kept.has(pair.key))
+    }
     :clear => @pairs.clear()
     :reserve(_) | :shrink_to_fit | :set_threshold(_) => {}
   }
@@ -93,6 +116,8 @@ fn apply(edit map: MultiMap<Int, Int>, step: Step) -> Int? {
     :remove_at(key, index) => return map.remove_at(key, index)
     :remove_key(key) => return map.remove_key(key)
     :keep_below(key, limit) => map.retain(key, value => value < limit)
+    :sweep_values(rule) => check_sweep_of_values(edit map, rule)
+    :sweep_keys(rule) => check_sweep_of_keys(edit map, rule)
     :reserve(more) => map.reserve(more)
     :shrink_to_fit => map.shrink_to_fit()
     :set_threshold(percent) => map.set_max_waste_percent(percent)
@@ -100,6 +125,55 @@ fn apply(edit map: MultiMap<Int, Int>, step: Step) -> Int? {
   }
 
   none
+}
+
+data Listing { key: Int, values: List<Int> }
+
+// The map's contents, in the order of a visit.
+fn listings(map: MultiMap<Int, Int>) -> List<Listing> {
+  map.entries().map(entry => Listing { key: entry.key, values: entry.values })
+}
+
+fn check_sweep_of_values(edit map: MultiMap<Int, Int>, rule: ValueRule) {
+  before = copy map
+  var asked = List<Pair>()
+  removed = map.sweep_values((key, value) => {
+    asked.push(Pair { key, value })
+    rule.answer(key, value)
+  })
+
+  // A key whose values didn't come in a row would be here twice.
+  rows = asked.chunks_by(pair => pair.key).map(row => {
+    Listing { key: row[0].key, values: row.map(pair => pair.value) }
+  })
+
+  expect_swept(before, map, rows, removed)
+}
+
+fn check_sweep_of_keys(edit map: MultiMap<Int, Int>, rule: KeyRule) {
+  before = copy map
+  var asked = List<Listing>()
+  removed = map.sweep_keys((key, values) => {
+    asked.push(Listing { key, values })
+    rule.keeps(key, values)
+  })
+
+  expect_swept(before, map, asked, removed)
+}
+
+// What either sweep owes, besides the values and the compaction that every step is checked for.
+fn expect_swept(
+  before: MultiMap<Int, Int>,
+  after: MultiMap<Int, Int>,
+  asked: [Listing],
+  removed: Removed,
+) {
+  expect asked.sorted_by(row => row.key) == listings(before).sorted_by(row => row.key)
+  expect removed.values == before.value_count - after.value_count
+  expect removed.keys == before.key_count() - after.key_count()
+  expect listings(after).map(row => row.key)
+    == listings(before).map(row => row.key).filter(key => after.has(key))
+  if removed.values == 0 { expect after.space() == before.space() }
 }
 
 fn expect_same_values(map: MultiMap<Int, Int>, model: Model) {
@@ -186,13 +260,20 @@ test "it agrees with a list of pairs over a long run" {
   check_steps(steps, threshold, seed: 0)
 }
 
+fn random_sweep(edit rng: Rng) -> Step {
+  keep_below = 12 - rng.below(rng.below(13) + 1)
+  if rng.below(3) == 0 { return :sweep_keys(KeyRule { keep_below }) }
+  :sweep_values(ValueRule { keep_below, shift: rng.below(13), is_sparing: rng.below(2) == 0 })
+}
+
 // Many keys come and go, while three lists gain and lose their records.
 test "it agrees over a long run of every kind of step" {
-  seed = each(0..6)
+  (seed, has_sweeps) = (each(0..6), each(false, true))
   var rng = random.new(seed)
   steps = List.filled_by<Step>(1200, turn => {
     if turn == 800 { return :clear }
     key = rng.below(if turn % 2 == 0 { many_keys } else { 3 })
+    if has_sweeps and turn % 20 == 19 { return random_sweep(edit rng) }
     match rng.below(20) {
       0 | 1 => :extend_to(key % 3, Edge.all[rng.below(Edge.all.size)])
       2 | 3 => :extend(key, List.filled_by<Item>(rng.below(6), _ => rng.below(13)))
