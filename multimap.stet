@@ -8,6 +8,7 @@ pub module
 
 import ./hashing { TableKey }
 import ./src/bits { Sweep }
+import ./src/questions { ask_about_key, ask_about_value }
 import ./src/runs { Extent, Moves, Run, Runs, no_run }
 import ./src/slots { Slots, Walk }
 
@@ -303,7 +304,7 @@ pub fn MultiMap.sweep_keys(edit self, keep: fn(K, [V]) -> Bool) -> ignorable Rem
   // In the order of `entries`, so that it's quick for `keep` to add the keys to another map.
   var walk = Walk {}
   while @slots.next_position(edit walk) is some(at) {
-    if not keep(@slots.key(at), @values_at(at)) { @remove_key_at(at) }
+    if not ask_about_key(@slots.key(at), @values_at(at), keep) { @remove_key_at(at) }
   }
 
   @compact_if_due(may_copy: false)
@@ -390,7 +391,7 @@ fn MultiMap.remove_value(edit self, at: Int, index: Int) {
 inline fn MultiMap.sweep_values_at(edit self, at: Int, answer: fn(K, V) -> V?) {
   match @slots.payload(at) {
     :lone([value]) => {
-      if answer(@slots.key(at), value) is some(replacement) {
+      if ask_about_value(@slots.key(at), value, answer).replacement is some(replacement) {
         @slots.payload(at) = :lone([replacement])
       } else {
         @remove_key_at(at)
@@ -398,8 +399,7 @@ inline fn MultiMap.sweep_values_at(edit self, at: Int, answer: fn(K, V) -> V?) {
     }
     :run(before) => {
       var run = copy before
-      key = @slots.key(at)
-      @value_count -= @runs.rewrite(edit run, value => answer(key, value))
+      @value_count -= @runs.rewrite(edit run, @slots.key(at), answer)
       @settle(at, run, proof_only(old self))
     }
   }

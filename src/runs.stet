@@ -7,6 +7,7 @@
 // So after a compaction they have to pass each of their Runs to `follow`.
 
 import ./bits { RangeSet, Ranks }
+import ./questions { answers, are_about, replace_values, turn_into }
 
 part terms/runs, proofs/runs
 
@@ -184,24 +185,26 @@ inline fn move_to_front<V: Plain>(edit values: [V], keep: fn(V) -> Bool) -> Size
 
 // Puts each value's answer in its place, and returns how many it removed because they had none.
 // Follow it with `trim` or `close`.
-pub inline fn Runs.rewrite(edit self, edit run: Run, answer: fn(V) -> V?) -> Size {
+pub inline fn Runs.rewrite<V: Plain, K: Owned + Copy>(
+  edit self,
+  edit run: Run,
+  key: K,
+  answer: fn(K, V) -> V?,
+) -> Size {
+  spec was_held = (old self).is_valid() and (old self).holds(old run)
+  spec all = (old self).list(old run)
+
+  claim if was_held { @replaces(old self, old run, run) and @holds(run) }
+  claim if was_held { result == all.size - @list(run).size }
+  claim @reserved == old @reserved and @cells.size == old @cells.size
+  claim @place(run).capacity == (old self).place(old run).capacity
+  claim are_about(answers<K, V>(), key) except [answer]
+  claim if was_held { turn_into(answers<K, V>(), all, @list(run)) } except [answer]
+
   extent = @extent(run)
-  kept = answers_to_front(edit @cells[extent.start..extent.start + extent.size], answer)
+  kept = replace_values(key, edit @cells[extent.start..extent.start + extent.size], answer)
   @update(edit run, Extent { ..extent, size: kept })
   extent.size - kept
-}
-
-// Returns how many values had an answer.
-inline fn answers_to_front<V: Plain>(edit values: [V], answer: fn(V) -> V?) -> Size {
-  var kept = 0
-  for index in 0..values.size {
-    if answer(values[index]) is some(replacement) {
-      values[kept] = replacement
-      kept += 1
-    }
-  }
-
-  kept
 }
 
 // Gives up some of a run's spare room, if it's less than half full. An empty run is closed instead.
