@@ -8,11 +8,13 @@ pub module
 
 import ./hashing { TableKey }
 import ./src/bits { Sweep }
-import ./src/questions { ask_about_key, ask_about_value }
+import ./src/questions {
+  Answer, answers, answers_about, are_about, ask_about_key, ask_about_value, turn_into,
+}
 import ./src/runs { Extent, Moves, Run, Runs, no_run }
 import ./src/slots { Slots, Walk }
 
-part src/terms/multimap, src/proofs/multimap
+part src/terms/multimap, src/proofs/multimap, src/proofs/sweeps
 
 pub type Percent = runs.Percent
 
@@ -286,11 +288,36 @@ pub data Removed { values: Size, keys: Size }
 // the value to put in its place. A key's values come in a row, oldest first, and the keys come in
 // no particular order. It compacts once at most, after the last answer.
 pub fn MultiMap.sweep_values(edit self, answer: fn(K, V) -> V?) -> ignorable Removed {
+  spec was_valid = (old self).is_valid()
+
+  // It asks about each of a key's values once, oldest first, and the key ends up with the answers.
+  claim every key: K {
+    if was_valid {
+      turn_into(answers_about<K, V>(key), (old self).list(key), @list(key))
+    }
+  } except [answer]
+
+  claim if was_valid { @has_compacted_as_due(old self) }
+  claim before ask_about_value(_, _, _) { Runs.compact never called } except [answer]
+
   (values, keys) = (@value_count, @key_count())
 
   // In the order of `entries`, so that it's quick for `answer` to add the keys to another map.
   var walk = Walk {}
-  while @slots.next_position(edit walk) is some(at) { @sweep_values_at(at, answer) }
+  loop {
+    invariant if was_valid { @is_sweeping(old self, walk) }
+    invariant if was_valid { @follows_answers(old self, walk, answers<K, V>()) }
+
+    spec before = self
+    spec earlier = walk
+    spec answered = answers<K, V>()
+    at = @slots.next_position(edit walk) else break
+    @sweep_values_at(at, answer)
+    proof if was_valid and before.slots.key_at(at) is some(key) {
+      one_key_is_swept(old self, before, self, earlier, walk, at)
+      answers_are_followed(old self, before, self, earlier, walk, key, answered, answers<K, V>())
+    }
+  }
 
   @compact_if_due(may_copy: false)
   Removed { values: values - @value_count, keys: keys - @key_count() }
@@ -299,12 +326,56 @@ pub fn MultiMap.sweep_values(edit self, answer: fn(K, V) -> V?) -> ignorable Rem
 // Asks `keep` once about each key and its values, and removes the keys for which it returns false.
 // The keys come in no particular order. It compacts once at most, after the last answer.
 pub fn MultiMap.sweep_keys(edit self, keep: fn(K, [V]) -> Bool) -> ignorable Removed {
+  spec was_valid = (old self).is_valid()
+
+  // It asks once about each key that's there, and doesn't ask about or add any other.
+  claim every key: K {
+    if was_valid {
+      ask_about_key<K, V>(key).calls.size == Int((old self).list(key).size > 0)
+    }
+  } except [keep]
+
+  claim every key: K {
+    if was_valid and (old self).list(key).size == 0 { @list(key).size == 0 }
+  }
+
+  // It shows all of the key's values, and they all stay or all go, as the answer says.
+  claim every ask_about_key<K, V>(key, shown) returned stays {
+    if was_valid {
+      identical(shown, (old self).list(key))
+        and identical(@list(key), if stays { shown } else { [] })
+    }
+  } except [keep]
+
+  claim if was_valid { @has_compacted_as_due(old self) }
+  claim before ask_about_key(_, _, _) { Runs.compact never called } except [keep]
+
   (values, keys) = (@value_count, @key_count())
 
   // In the order of `entries`, so that it's quick for `keep` to add the keys to another map.
   var walk = Walk {}
-  while @slots.next_position(edit walk) is some(at) {
+  loop {
+    invariant if was_valid { @is_sweeping(old self, walk) }
+    invariant every key: K {
+      if was_valid {
+        ask_about_key<K, V>(key).calls.size
+          == Int((old self).list(key).size > 0 and not @will_sweep(walk, key))
+      }
+    }
+
+    invariant every ask_about_key<K, V>(key, shown) returned stays {
+      if was_valid {
+        not @will_sweep(walk, key)
+          and identical(shown, (old self).list(key))
+          and identical(@list(key), if stays { shown } else { [] })
+      }
+    }
+
+    spec before = self
+    spec earlier = walk
+    at = @slots.next_position(edit walk) else break
     if not ask_about_key(@slots.key(at), @values_at(at), keep) { @remove_key_at(at) }
+    proof if was_valid { one_key_is_swept(old self, before, self, earlier, walk, at) }
   }
 
   @compact_if_due(may_copy: false)
@@ -389,10 +460,21 @@ fn MultiMap.remove_value(edit self, at: Int, index: Int) {
 
 // It may leave a compaction due.
 inline fn MultiMap.sweep_values_at(edit self, at: Int, answer: fn(K, V) -> V?) {
+  spec swept = (old self).sound_key_at(at)
+
+  claim if swept is some(key) { @sweeps_only(old self, at, key) }
+  claim if swept is some(key) {
+    are_about(answers<K, V>(), key) and turn_into(answers<K, V>(), (old self).list(key), @list(key))
+  } except [answer]
+
   match @slots.payload(at) {
     :lone([value]) => {
       if ask_about_value(@slots.key(at), value, answer).replacement is some(replacement) {
         @slots.payload(at) = :lone([replacement])
+        proof if swept is some(key) {
+          slots.payload_is_changed(old @slots, @slots, at)
+          one_list_is_changed(old self, self, key)
+        }
       } else {
         @remove_key_at(at)
       }
@@ -408,7 +490,7 @@ inline fn MultiMap.sweep_values_at(edit self, at: Int, answer: fn(K, V) -> V?) {
 // Returns how many values the key had. It may leave a compaction due.
 inline fn MultiMap.remove_key_at(edit self, at: Int) -> ignorable Size {
   claim if (old self).sound_key_at(at) is some(key) {
-    @is_sound() and result == (old self).list(key).size and @changes_only(old self, key, [])
+    @sweeps_only(old self, at, key) and result == (old self).list(key).size and @list(key).size == 0
   }
 
   count = @values_at(at).size
@@ -427,6 +509,8 @@ fn MultiMap.settle(edit self, at: Int, run: Run, before: ProofOnly<MultiMap<K, V
   claim if shortened is some(key) {
     @is_sound() and @sets_list(before, key, (old @runs).list(run))
   }
+
+  claim @slots.keeps_other_places(old @slots, at)
 
   match @runs.values(run) {
     [] => {

@@ -3,6 +3,8 @@
 // A claim can't name the calls of a parameter, but it can name these functions' calls. So a sweep
 // has to ask through them, and its claims then hold even if the caller's function has effects.
 
+part terms/questions, proofs/questions
+
 pub inline fn ask_about_key<K: Owned + Copy, V: Plain>(
   key: K,
   values: [V],
@@ -20,25 +22,6 @@ pub inline fn ask_about_value<K: Owned + Copy, V: Plain>(
   answer: fn(K, V) -> V?,
 ) -> Answer<K, V> {
   Answer { key: proof_only(key), value, replacement: answer(key, value) }
-}
-
-// Every answer about a value so far, in order.
-pub spec fn answers<K: Owned + Copy, V: Plain>() -> [Answer<K, V>] {
-  ask_about_value<K, V>.calls.filter_map(call => call.result)
-}
-
-// Whether the answers are to just these questions, in order, and leave just these values.
-pub spec fn turn_into<K: Owned + Copy, V: Plain>(
-  answers: [Answer<K, V>],
-  before: [V],
-  after: [V],
-) -> Bool {
-  identical(answers.map(answer => answer.value), before)
-    and identical(answers.filter_map(answer => answer.replacement), after)
-}
-
-pub spec fn are_about<K: Owned + Copy, V: Plain>(answers: [Answer<K, V>], key: K) -> Bool {
-  every answer in answers { identical(answer.key, key) }
 }
 
 // Asks about each value, moves the replacements to the front, and returns how many there are.

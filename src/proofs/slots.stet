@@ -183,3 +183,22 @@ proof fn block_has_keys_of_step<K: TableKey, P: Plain>(
 
   claim every bit in 0..64 { has_bit(keys, bit) == (table.step_of(start + bit) == step) }
 }
+
+pub proof fn walk_goes_on<K: TableKey, P: Plain>(
+  before: Slots<K, P>,
+  after: Slots<K, P>,
+  walk: Walk,
+  visited: Int,
+) {
+  require before.is_walked_by(walk), not before.will_visit(walk, visited)
+  require after.is_valid(), after.keeps_other_places(before, visited)
+  claim after.is_walked_by(walk)
+  claim every at: Int { after.will_visit(walk, at) == before.will_visit(walk, at) }
+  claim every key: K {
+    before.place_of(key) == visited or after.place_of(key) == before.place_of(key)
+  }
+
+  claim every key: K {
+    after.place_of(key) is none or after.place_of(key) == before.place_of(key)
+  }
+}

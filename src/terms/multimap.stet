@@ -38,6 +38,18 @@ spec fn MultiMap.sets_list(self, before: MultiMap<K, V>, key: K, values: [V]) ->
     }
 }
 
+// It has compacted once if the cells that no list owns any more were past the threshold, and
+// otherwise it hasn't compacted. Either way, the array hasn't grown.
+pub spec fn MultiMap.has_compacted_as_due(self, before: MultiMap<K, V>) -> Bool {
+  cells = before.runs.cell_count()
+  owned = @runs.cell_count() - @runs.waste()
+  if 100 * (cells - owned) > before.threshold() * cells {
+    @runs.compactions == before.runs.compactions + 1 and @runs.cell_count() == owned
+  } else {
+    @runs.compactions == before.runs.compactions and @runs.cell_count() == cells
+  }
+}
+
 // Whether the cells that `more` values would take after a key's run are its own, or else free.
 pub spec fn MultiMap.has_room(self, key: K, more: Int) -> Bool {
   @run_of(key) is some(run) and @runs.has_room(run, more)

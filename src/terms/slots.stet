@@ -168,3 +168,10 @@ pub spec fn Slots.is_walked_by(self, walk: Walk) -> Bool {
     }
   }
 }
+
+// No key has come or moved, and only the one at `changed` may have gone.
+pub spec fn Slots.keeps_other_places(self, before: Slots<K, P>, changed: Int) -> Bool {
+  @slots.size == before.slots.size and every at: Int {
+    identical(@key_at(at), before.key_at(at)) or (at == changed and @key_at(at) is none)
+  }
+}

@@ -1,0 +1,107 @@
+// Why a sweep meets each key once, while it changes the table that it's walking.
+
+part of multimap
+
+spec fn MultiMap.will_sweep(self, walk: Walk, key: K) -> Bool {
+  @slots.place_of(key) is some(at) and @slots.will_visit(walk, at)
+}
+
+// A sweep of `first` has got as far as `walk`, and hasn't touched the keys that are still to come.
+spec fn MultiMap.is_sweeping(self, first: MultiMap<K, V>, walk: Walk) -> Bool {
+  @is_sound()
+    and @slots.is_walked_by(walk)
+    and @keeps_array(first)
+    and (every key: K { @list(key).size <= first.list(key).size })
+    and every key: K {
+      not @will_sweep(walk, key) or identical(@list(key), first.list(key))
+    }
+}
+
+// The shared array hasn't been compacted, or changed its size.
+spec fn MultiMap.keeps_array(self, before: MultiMap<K, V>) -> Bool {
+  @runs.cell_count() == before.runs.cell_count()
+    and @runs.compactions == before.runs.compactions
+    and @threshold() == before.threshold()
+}
+
+// The key that was at `at` has had values replaced or removed, and nothing else has happened.
+spec fn MultiMap.sweeps_only(self, before: MultiMap<K, V>, at: Int, key: K) -> Bool {
+  @is_sound()
+    and @changes_only(before, key, @list(key))
+    and @list(key).size <= before.list(key).size
+    and @slots.keeps_other_places(before.slots, at)
+    and @keeps_array(before)
+}
+
+proof fn one_key_is_swept<K: TableKey, V: Plain>(
+  first: MultiMap<K, V>,
+  before: MultiMap<K, V>,
+  after: MultiMap<K, V>,
+  earlier: Walk,
+  walk: Walk,
+  at: Int,
+) {
+  require before.is_sweeping(first, earlier), before.slots.is_walked_by(walk)
+  require before.slots.will_visit(earlier, at)
+  require every other: Int {
+    before.slots.will_visit(walk, other)
+      == (before.slots.will_visit(earlier, other) and other != at)
+  }
+
+  require before.slots.key_at(at) is some(key) and after.sweeps_only(before, at, key)
+  claim after.is_sweeping(first, walk)
+  claim every key: K {
+    after.will_sweep(walk, key)
+      == (before.will_sweep(earlier, key) and not identical(before.slots.key_at(at), some(key)))
+  }
+
+  slots.walk_goes_on(before.slots, after.slots, walk, at)
+}
+
+// No answer is about a key that's still to come, and every other key has what its answers left.
+spec fn MultiMap.follows_answers(
+  self,
+  first: MultiMap<K, V>,
+  walk: Walk,
+  given: [Answer<K, V>],
+) -> Bool {
+  opaque
+
+  every key: K {
+    its_own = questions.those_about(given, key)
+    if @will_sweep(walk, key) {
+      its_own.size == 0
+    } else {
+      turn_into(its_own, first.list(key), @list(key))
+    }
+  }
+}
+
+proof fn answers_are_followed<K: TableKey, V: Plain>(
+  first: MultiMap<K, V>,
+  before: MultiMap<K, V>,
+  after: MultiMap<K, V>,
+  earlier: Walk,
+  walk: Walk,
+  swept: K,
+  answered: [Answer<K, V>],
+  given: [Answer<K, V>],
+) {
+  spec added = given[min(answered.size, given.size)..]
+
+  require identical(given, answered + added)
+  require before.follows_answers(first, earlier, answered), before.will_sweep(earlier, swept)
+  require are_about(added, swept), turn_into(added, first.list(swept), after.list(swept))
+  require every key: K {
+    after.will_sweep(walk, key) == (before.will_sweep(earlier, key) and not identical(key, swept))
+  }
+
+  require every key: K {
+    identical(key, swept) or identical(after.list(key), before.list(key))
+  }
+
+  claim after.follows_answers(first, walk, given)
+
+  questions.one_key_is_answered(answered, added, given, swept)
+  prove identical(questions.those_about(given, swept), added)
+}
