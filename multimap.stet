@@ -297,13 +297,15 @@ pub fn MultiMap.sweep_values(edit self, answer: fn(K, V) -> V?) -> ignorable Rem
     }
   } except [answer]
 
+  claim if was_valid { @has_lost(old self, result) }
   claim if was_valid { @has_compacted_as_due(old self) }
   claim before ask_about_value(_, _, _) { Runs.compact never called } except [answer]
 
-  (values, keys) = (@value_count, @key_count())
+  (value_count, key_count) = (@value_count, @key_count())
 
   // In the order of `entries`, so that it's quick for `answer` to add the keys to another map.
   var walk = Walk {}
+  proof if was_valid { sweep_begins(self) }
   loop {
     invariant if was_valid { @is_sweeping(old self, walk) }
     invariant if was_valid { @follows_answers(old self, walk, answers<K, V>()) }
@@ -319,8 +321,7 @@ pub fn MultiMap.sweep_values(edit self, answer: fn(K, V) -> V?) -> ignorable Rem
     }
   }
 
-  @compact_if_due(may_copy: false)
-  Removed { values: values - @value_count, keys: keys - @key_count() }
+  @finish_sweep(value_count, key_count, proof_only(old self))
 }
 
 // Asks `keep` once about each key and its values, and removes the keys for which it returns false.
@@ -347,13 +348,15 @@ pub fn MultiMap.sweep_keys(edit self, keep: fn(K, [V]) -> Bool) -> ignorable Rem
     }
   } except [keep]
 
+  claim if was_valid { @has_lost(old self, result) }
   claim if was_valid { @has_compacted_as_due(old self) }
   claim before ask_about_key(_, _, _) { Runs.compact never called } except [keep]
 
-  (values, keys) = (@value_count, @key_count())
+  (value_count, key_count) = (@value_count, @key_count())
 
   // In the order of `entries`, so that it's quick for `keep` to add the keys to another map.
   var walk = Walk {}
+  proof if was_valid { sweep_begins(self) }
   loop {
     invariant if was_valid { @is_sweeping(old self, walk) }
     invariant every key: K {
@@ -378,8 +381,7 @@ pub fn MultiMap.sweep_keys(edit self, keep: fn(K, [V]) -> Bool) -> ignorable Rem
     proof if was_valid { one_key_is_swept(old self, before, self, earlier, walk, at) }
   }
 
-  @compact_if_due(may_copy: false)
-  Removed { values: values - @value_count, keys: keys - @key_count() }
+  @finish_sweep(value_count, key_count, proof_only(old self))
 }
 
 // Removes every key, and frees the map's memory.
@@ -487,6 +489,28 @@ inline fn MultiMap.sweep_values_at(edit self, at: Int, answer: fn(K, V) -> V?) {
   }
 }
 
+// Takes the counts from before the sweep.
+fn MultiMap.finish_sweep(
+  edit self,
+  value_count: Size,
+  key_count: Size,
+  first: ProofOnly<MultiMap<K, V>>,
+) -> Removed {
+  spec was_swept = (old self).is_swept_from(first)
+    and value_count == first.value_count
+    and key_count == first.key_count()
+
+  claim if was_swept { @is_valid() and @keeps_lists(old self) }
+  claim if was_swept { @has_lost(first, result) and @has_compacted_as_due(first) }
+
+  @compact_if_due(may_copy: false)
+  proof if was_swept {
+    losses_change(first, old self, self, -1, first.slots.slot_count())
+  }
+
+  Removed { values: value_count - @value_count, keys: key_count - @key_count() }
+}
+
 // Returns how many values the key had. It may leave a compaction due.
 inline fn MultiMap.remove_key_at(edit self, at: Int) -> ignorable Size {
   claim if (old self).sound_key_at(at) is some(key) {
@@ -511,6 +535,9 @@ fn MultiMap.settle(edit self, at: Int, run: Run, before: ProofOnly<MultiMap<K, V
   }
 
   claim @slots.keeps_other_places(old @slots, at)
+  claim if (old @runs).list(run).size >= 2 and (old @runs).is_half_full(run) {
+    identical(@runs, old @runs)
+  }
 
   match @runs.values(run) {
     [] => {

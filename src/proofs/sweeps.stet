@@ -8,20 +8,43 @@ spec fn MultiMap.will_sweep(self, walk: Walk, key: K) -> Bool {
 
 // A sweep of `first` has got as far as `walk`, and hasn't touched the keys that are still to come.
 spec fn MultiMap.is_sweeping(self, first: MultiMap<K, V>, walk: Walk) -> Bool {
-  @is_sound()
+  @is_swept_from(first)
+    and @is_sound()
     and @slots.is_walked_by(walk)
-    and @keeps_array(first)
     and (every key: K { @list(key).size <= first.list(key).size })
     and every key: K {
       not @will_sweep(walk, key) or identical(@list(key), first.list(key))
     }
 }
 
-// The shared array hasn't been compacted, or changed its size.
+// Some of `first` has been swept. No key has moved, and the counts have followed the removals.
+spec fn MultiMap.is_swept_from(self, first: MultiMap<K, V>) -> Bool {
+  opaque
+
+  end = first.slots.slot_count()
+  first.is_valid()
+    and @is_sound()
+    and @keeps_array(first)
+    and @values_lost(first, end) == first.value_count - @value_count
+    and @keys_lost(first, end) == first.key_count() - @key_count()
+    and every key: K {
+      @slots.place_of(key) is none or @slots.place_of(key) == first.slots.place_of(key)
+    }
+}
+
+proof fn sweep_begins<K: TableKey, V: Plain>(map: MultiMap<K, V>) {
+  require map.is_valid()
+  claim map.is_sweeping(map, Walk {})
+  claim every key: K { map.will_sweep(Walk {}, key) == (map.list(key).size > 0) }
+}
+
+// The shared array hasn't been compacted or changed its size, and only removals have added waste.
 spec fn MultiMap.keeps_array(self, before: MultiMap<K, V>) -> Bool {
   @runs.cell_count() == before.runs.cell_count()
     and @runs.compactions == before.runs.compactions
     and @threshold() == before.threshold()
+    and @value_count <= before.value_count
+    and (@value_count < before.value_count or @runs.waste() == before.runs.waste())
 }
 
 // The key that was at `at` has had values replaced or removed, and nothing else has happened.
@@ -56,6 +79,32 @@ proof fn one_key_is_swept<K: TableKey, V: Plain>(
   }
 
   slots.walk_goes_on(before.slots, after.slots, walk, at)
+  losses_change(first, before, after, at, first.slots.slot_count())
+}
+
+// Only the list of the key that `first` has at `changed`, if any, differs between the other two.
+proof fn losses_change<K: TableKey, V: Plain>(
+  first: MultiMap<K, V>,
+  before: MultiMap<K, V>,
+  after: MultiMap<K, V>,
+  changed: Int,
+  end: Int,
+) {
+  require first.slots.is_valid()
+  require every key: K {
+    first.slots.place_of(key) == changed or after.list(key).size == before.list(key).size
+  }
+
+  claim if changed < end and first.slots.key_at(changed) is some(key) {
+    (was, now) = (before.list(key).size, after.list(key).size)
+    after.values_lost(first, end) == before.values_lost(first, end) + was - now
+      and after.keys_lost(first, end) == before.keys_lost(first, end) + Int(was > 0) - Int(now > 0)
+  } else {
+    after.values_lost(first, end) == before.values_lost(first, end)
+      and after.keys_lost(first, end) == before.keys_lost(first, end)
+  }
+
+  if end > 0 { losses_change(first, before, after, changed, end - 1) }
 }
 
 // No answer is about a key that's still to come, and every other key has what its answers left.

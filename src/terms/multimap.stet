@@ -38,9 +38,42 @@ spec fn MultiMap.sets_list(self, before: MultiMap<K, V>, key: K, values: [V]) ->
     }
 }
 
+// The report counts just the values and keys that have gone, and the map's counts fell by as much.
+// If nothing has gone, the shared array's figures are as they were.
+pub spec fn MultiMap.has_lost(self, before: MultiMap<K, V>, removed: Removed) -> Bool {
+  opaque
+
+  end = before.slots.slot_count()
+  removed.values == @values_lost(before, end) == before.value_count - @value_count
+    and removed.keys == @keys_lost(before, end) == before.key_count() - @key_count()
+    and (removed.values > 0
+      or (@runs.waste() == before.runs.waste()
+        and @runs.cell_count() == before.runs.cell_count()
+        and @runs.compactions == before.runs.compactions))
+}
+
+// How many values have gone from the keys that were in the slots before `end`.
+spec fn MultiMap.values_lost(self, before: MultiMap<K, V>, end: Int) -> Int {
+  claim if identical(self, before) { result == 0 }
+
+  if end <= 0 { return 0 }
+  key = before.slots.key_at(end - 1) else return @values_lost(before, end - 1)
+  @values_lost(before, end - 1) + before.list(key).size - @list(key).size
+}
+
+spec fn MultiMap.keys_lost(self, before: MultiMap<K, V>, end: Int) -> Int {
+  claim if identical(self, before) { result == 0 }
+
+  if end <= 0 { return 0 }
+  key = before.slots.key_at(end - 1) else return @keys_lost(before, end - 1)
+  @keys_lost(before, end - 1) + Int(before.list(key).size > 0) - Int(@list(key).size > 0)
+}
+
 // It has compacted once if the cells that no list owns any more were past the threshold, and
 // otherwise it hasn't compacted. Either way, the array hasn't grown.
 pub spec fn MultiMap.has_compacted_as_due(self, before: MultiMap<K, V>) -> Bool {
+  opaque
+
   cells = before.runs.cell_count()
   owned = @runs.cell_count() - @runs.waste()
   if 100 * (cells - owned) > before.threshold() * cells {

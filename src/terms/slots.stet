@@ -41,6 +41,8 @@ spec fn place_among<K: TableKey, P: Plain>(slots: [Slot<K, P>?], key: K) -> Int?
   slots.find_where(entry => entry is some(slot) and identical(slot.key, key))
 }
 
+pub spec fn Slots.slot_count(self) -> Int { @slots.size }
+
 pub spec fn Slots.key_at(self, at: Int) -> K? {
   if 0 <= at < @slots.size and @slots[at] is some(slot) { slot.key } else { none }
 }
