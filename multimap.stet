@@ -317,6 +317,11 @@ pub fn MultiMap.sweep_values(edit self, answer: fn(K, V) -> V?) -> ignorable Rem
     @sweep_values_at(at, answer)
     proof if was_valid and before.slots.key_at(at) is some(key) {
       one_key_is_swept(old self, before, self, earlier, walk, at)
+      prove before.will_sweep(earlier, key) and identical(before.list(key), (old self).list(key))
+      prove answered.is_prefix_of(answers<K, V>())
+      added = answers<K, V>()[answered.size..]
+      prove are_about(added, key)
+      prove turn_into(added, before.list(key), @list(key))
       answers_are_followed(old self, before, self, earlier, walk, key, answered, answers<K, V>())
     }
   }

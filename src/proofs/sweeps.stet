@@ -8,6 +8,8 @@ spec fn MultiMap.will_sweep(self, walk: Walk, key: K) -> Bool {
 
 // A sweep of `first` has got as far as `walk`, and hasn't touched the keys that are still to come.
 spec fn MultiMap.is_sweeping(self, first: MultiMap<K, V>, walk: Walk) -> Bool {
+  opaque
+
   @is_swept_from(first)
     and @is_sound()
     and @slots.is_walked_by(walk)
@@ -49,6 +51,8 @@ spec fn MultiMap.keeps_array(self, before: MultiMap<K, V>) -> Bool {
 
 // The key that was at `at` has had values replaced or removed, and nothing else has happened.
 spec fn MultiMap.sweeps_only(self, before: MultiMap<K, V>, at: Int, key: K) -> Bool {
+  opaque
+
   @is_sound()
     and @changes_only(before, key, @list(key))
     and @list(key).size <= before.list(key).size

@@ -26,10 +26,14 @@ pub spec fn turn_into<K: Owned + Copy, V: Plain>(
   before: [V],
   after: [V],
 ) -> Bool {
+  opaque
+
   identical(answers.map(answer => answer.value), before)
     and identical(answers.filter_map(answer => answer.replacement), after)
 }
 
 pub spec fn are_about<K: Owned + Copy, V: Plain>(answers: [Answer<K, V>], key: K) -> Bool {
+  opaque
+
   every answer in answers { identical(answer.key, key) }
 }
