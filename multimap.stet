@@ -322,7 +322,17 @@ pub fn MultiMap.sweep_values(edit self, answer: fn(K, V) -> V?) -> ignorable Rem
       added = answers<K, V>()[answered.size..]
       prove are_about(added, key)
       prove turn_into(added, before.list(key), @list(key))
-      answers_are_followed(old self, before, self, earlier, walk, key, answered, answers<K, V>())
+      answers_are_followed(
+        old self,
+        before,
+        self,
+        earlier,
+        walk,
+        key,
+        answered,
+        added,
+        answers<K, V>(),
+      )
     }
   }
 

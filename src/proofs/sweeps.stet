@@ -83,6 +83,37 @@ proof fn one_key_is_swept<K: TableKey, V: Plain>(
   }
 
   slots.walk_goes_on(before.slots, after.slots, walk, at)
+  losses_are_counted(first, before, after, at)
+
+  // Without these steps, the search can take minutes.
+  prove every key: K { after.list(key).size <= first.list(key).size }
+  prove every key: K {
+    not after.will_sweep(walk, key)
+      or (before.will_sweep(earlier, key) and before.slots.place_of(key) != at)
+  }
+
+  prove every key: K {
+    not after.will_sweep(walk, key) or identical(after.list(key), first.list(key))
+  }
+}
+
+proof fn losses_are_counted<K: TableKey, V: Plain>(
+  first: MultiMap<K, V>,
+  before: MultiMap<K, V>,
+  after: MultiMap<K, V>,
+  at: Int,
+) {
+  require before.is_swept_from(first)
+  require before.slots.key_at(at) is some(key) and after.sweeps_only(before, at, key)
+  require every key: K {
+    after.slots.place_of(key) is none or after.slots.place_of(key) == before.slots.place_of(key)
+  }
+
+  claim after.is_swept_from(first)
+
+  // The key is where it was when the sweep began.
+  prove identical(first.slots.key_at(at), before.slots.key_at(at))
+
   losses_change(first, before, after, at, first.slots.slot_count())
 }
 
@@ -138,10 +169,9 @@ proof fn answers_are_followed<K: TableKey, V: Plain>(
   walk: Walk,
   swept: K,
   answered: [Answer<K, V>],
+  added: [Answer<K, V>],
   given: [Answer<K, V>],
 ) {
-  spec added = given[min(answered.size, given.size)..]
-
   require identical(given, answered + added)
   require before.follows_answers(first, earlier, answered), before.will_sweep(earlier, swept)
   require are_about(added, swept), turn_into(added, first.list(swept), after.list(swept))
@@ -156,5 +186,4 @@ proof fn answers_are_followed<K: TableKey, V: Plain>(
   claim after.follows_answers(first, walk, given)
 
   questions.one_key_is_answered(answered, added, given, swept)
-  prove identical(questions.those_about(given, swept), added)
 }
