@@ -30,14 +30,49 @@ demo/main.stet is a longer example: `stet build demo/main.stet -o tmp/demo && tm
 | `remove_at(key, index)` | Removes and returns the value at that position, or returns none. |
 | `retain(key, keep)` | Removes the key's values that fail a test, in one pass. |
 | `remove_key(key)`, `clear()` | Remove one key, and return how many values it had, or remove them all. |
+| `sweep_values(answer)` | Asks about every value, with its key, and removes or replaces it. |
+| `sweep_keys(keep)` | Asks about every key, with its values, and keeps or removes them all. |
 | `space()` | Returns the shared array's `cells`, how many are `wasted`, and its `compactions` so far. |
 | `set_max_waste_percent(percent)` | Changes the threshold, and compacts if the waste is past it. |
 | `reserve(more_keys)`, `shrink_to_fit()` | Make room for keys ahead of time, or free what's spare. |
 
 A key disappears with its last value. Lookups, appends and removals at either end of a list take constant time on average. Other removals take time in proportion to that key's list.
 
+## Sweeps
+A sweep changes the whole map in place, in one pass. This one deletes two items without knowing their tags, and renumbers the rest:
+
+```stet
+import local/multimap { MultiMap }
+
+fn main() {
+  var index = MultiMap<Text, u32>.new()
+  index.extend("bird", [0, 2, 3, 4])
+  index.append("otter", 1)
+  index.extend("river", [1, 4])
+
+  // Each item's new number, or none if it's deleted.
+  new_ids: List<u32?> = [0, none, 1, none, 2]
+  removed = index.sweep_values((_, item) => new_ids[item])
+  Console.print("{removed.values} values and {removed.keys} key")  // 3 values and 1 key
+  Console.print("{index.get("bird")} {index.get("river")}")  // [0, 1, 2] [2]
+
+  // Prune the tags that have only one item left.
+  index.sweep_keys((_, items) => items.size > 1)
+  Console.print("{index.has("river")}")  // false
+}
+```
+
+- **`sweep_values`** asks once about each value, and never about a replacement. Answer none to remove it, or the value to put in its position. If your values are optionals themselves, that's `some(value)`. One key's values come in a row, oldest first. Nothing is sorted or merged.
+- **`sweep_keys`** asks once about each key, with all of its values as one slice. Answer true to keep them, or false to remove them.
+
+Your function may have effects, but can't fail or use the map that's being swept. Keys come in no particular order, and `entries` visits those that remain in the same order as before. Both sweeps return a `Removed`, which you may ignore: how many `values` they removed, and how many `keys` disappeared.
+
+A sweep compacts once at most, after your last answer, and only if the waste is then past the threshold. It copies no keys or lists, so its compaction keeps the array's spare memory unless no list is left. `shrink_to_fit` frees that.
+
+Its time is in proportion to the table's size plus the shared array's. On 1.1 million Text keys with 3 million values, deleting a fifth of the items and renumbering the rest takes 40 to 50 ms, at any threshold. Pruning a million of the keys takes about 60 ms. The peak is 130 MB, with or without the sweep. To measure yours: `stet build bench/sweeps.stet -o tmp/sweeps && command time -v tmp/sweeps values 0`.
+
 ## The threshold
-Relocations and removals leave cells that no list owns. When *more* than `max_waste_percent` of the shared array is such waste (25 by default), the call that caused it slides the lists together. That visits the whole array, so its cost for each wasted cell rises as the threshold falls. At 0, any call that leaves a gap pays for it in full. At 100 the map never compacts, and the array can keep growing.
+Relocations and removals leave cells that no list owns. When *more* than `max_waste_percent` of the shared array is such waste (25 by default), the call that caused it slides the lists together. That visits the whole array, so its cost for each wasted cell rises as the threshold falls. At 0, any call that leaves a gap pays for it in full, though a sweep only pays once. At 100 the map never compacts, and the array can keep growing.
 
 Apart from waste, a list owns at most twice the cells that it fills, and a bit for each. One that owns more than 255 cells also has a 24-byte record. With u32 values, a slot takes 17 bytes for an Int key. It takes 65 for a Text, as well as the Text's own allocation, because it has a copy of up to 31 of the key's bytes to save a cache miss. At most four fifths of the slots are used. Removing keys doesn't shrink the hash table until you call `shrink_to_fit`.
 
@@ -85,17 +120,20 @@ Adding keys is slower because growth moves whole slots, so call `reserve` if you
 
 `remove` has to scan the key's list from its start. If you add values in order, as with rising ids, it's quicker on a long list to find the position with `get(key).partition_point(…)` and call `remove_at`.
 
-`entries` starts its search from the same slot each time, and goes past the empty ones. So taking its first key and removing it, over and over, takes quadratic time: about a second for 40,000 keys. Collect the keys in one pass, and then remove them.
+`entries` starts its search from the same slot each time, and goes past the empty ones. So taking its first key and removing it, over and over, takes quadratic time: about a second for 40,000 keys. Use `sweep_keys` instead.
 
 bench/tags.stet times a whole index: a million items with three tags each, ten million lookups, a fifth of the items replaced, and a visit to every entry. That takes about 1.1 s and 54 MB with Int tags, and 2.2 s and 138 MB with Text tags. bench/unusual.stet times other uses, such as tiny maps and long keys.
 
 ## What's proved, and what's tested
 These are proved for any sequence of calls on a new map, with any threshold and seed:
-- **Order.** `get` returns just the values that were added to a key and not removed, in the order that they were added. Each removal takes out the values that it should, and returns what the table above says.
+- **Order.** `get` returns just the values that were added to a key and not removed, in the order that they were added, with any replacement in its value's position. Each removal takes out the values that it should, and returns what the table above says.
 - **Other keys.** No call on one key changes another key's values. Nor does a compaction, `reserve` or `shrink_to_fit` change any.
 - **Keys.** `has` is true exactly as long as a key has a value. `entries` gives each such key once, with its own values. `key_count` and `value_count` start at 0, and change by just what comes and goes.
 - **Waste.** `space().wasted` is the number of cells that no list owns, and no call leaves it past the threshold. The map only compacts when it's past, and that leaves none.
 - **Space.** A lone value owns no cells, and a longer list at most twice what it fills. A list that has room after it grows without moving.
+- **A sweep's questions.** Even if your function has effects, `sweep_values` asks about each key's values exactly once, oldest first, and the key ends up with just your answers, in order. `sweep_keys` asks once about each key, with all of its values, and they all stay or all go, as you said.
+- **A sweep's report** counts just the values and keys that went. If none did, `space()` is as it was.
+- **A sweep's compaction** comes after the last answer, once at most, and exactly when the waste that it leaves is past the threshold.
 - **`clear`** leaves no keys, and keeps the threshold, the seed and the count of compactions.
 - **Short Texts.** A lookup compares only the copy in the slot, and no other Text has the same one.
 
@@ -103,10 +141,11 @@ The proofs stop at these points:
 - **They cover calls that return.** That no call panics or loops forever is only tested.
 - **A type of key has to be sound:** each lookup stands for exactly one key, and has that key's hash. The hash may be as bad as you like. That's proved of the integers, Bool, Char and Text, and of one sample each of a tuple, a record, a variant, a list, an array and a key with its own line for TableKey. Nothing checks that your own line is sound. The proofs don't apply if two keys that differ can match, as when a key ignores case, so that's only tested.
 - **`retain` is proved for a `keep` that has no effects.** That it asks about each value once, oldest first, is only tested.
-- **They say nothing of time, or of what's allocated.** That `reserve` makes enough room and seldom grows the table, and that a compaction, `shrink_to_fit` and `clear` give memory back, is only tested, by watching when the map next allocates. It's also only tested that keys are spread out, when the order of `entries` stays the same, and what `is_empty` says.
+- **A sweep's proofs see your function through two one-line wrappers,** in src/questions.stet. That those pass each question and answer on, and that nothing else calls your function, is only tested. So is that one key's values come in a row.
+- **They say nothing of time, or of what's allocated.** That `reserve` makes enough room and seldom grows the table, and that a compaction, `shrink_to_fit` and `clear` give memory back, is only tested, by watching when the map next allocates. So is that a sweep copies nothing. It's also only tested that keys are spread out, when the order of `entries` stays the same, and what `is_empty` says.
 
 The claims are in multimap.stet, and `stet prove --list-claims` lists them. They're about a map that `is_valid()`, which a new one is and every call keeps. Their terms are defined in src/terms/, and their lemmas are in src/proofs/. proved.stet shows that the built-in keys are sound.
 
-The tests check the same rules on real runs. Generated and long random sequences of every call are compared with a plain list of pairs after each one, on up to 48 keys, and with lists on both sides of 255 cells. Text, integer, compound and callers' own keys are compared with a Map of Lists. Last, test/full_size.stet runs the built package on a million keys.
+The tests check the same rules on real runs. Generated and long random sequences of every call are compared with a plain list of pairs after each one, on up to 48 keys, and with lists on both sides of 255 cells. Text, integer, compound and callers' own keys are compared with a Map of Lists. Last, the scripts in test/ run the built package on a million keys, and put time limits on the sweeps that could be quadratic.
 
 Indexes and arithmetic that the compiler can't prove safe are checked at run time. A record's id has 32 bits, so a map panics if more than 2^32 of its lists need a record at once. Those are the lists that have owned more than 255 cells, or have started past the array's first 2^32.
