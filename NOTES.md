@@ -1,7 +1,7 @@
 # Notes
 
 ## Open questions
-- **Should a sweep's compaction give memory back, as other compactions do?** Taken as only when no list is left. Freeing part of the shared array copies the lists that remain, and a sweep is to make no copy of them. The memory goes back at the next compaction that isn't a sweep's, or at `shrink_to_fit`. The alternative raises a sweep's peak by up to half of the array.
+- **Should a trim compact even when the waste isn't past the threshold?** Taken as no, since rule 4 forbids it and the ticket doesn't name that rule. The room that the lists give up becomes waste, so a trim gets that memory back only if the waste is then past the threshold, as it is in all of the ticket's cases that have a list. To get all of it back, set the threshold to 0 first. The alternative is to make a trim an exception to rule 4.
 
 ## Rules that must always hold
 1. I get back exactly the values that I added to a key and haven't removed, as one slice, in the order that I added them. A value that I replace in a sweep gives its position to its replacement.
@@ -12,6 +12,8 @@
 6. A list never holds on to more than twice the space that its values need.
 7. A sweep asks me about everything exactly once, and afterwards each key has exactly the values that I kept or put in their place, in their old order.
 8. A sweep compacts once at most, and only when the waste that it leaves would pass my threshold.
+9. Straight after a trim, no list holds more cells than it has values.
+10. A trim changes no key's values or their order.
 
 ## Other rules
 - Wasted space is the cells of the shared array that belong to no list, as a percentage of that array. The spare room at a list's end isn't waste, and has its own bound in rule 6.
@@ -25,7 +27,10 @@
 - A compaction frees the array's spare memory only once half of the array can be freed. A sweep's compaction frees it only if no list is left.
 - When `reserve` grows the table, it also leaves room for about half as many keys as the map already has.
 - `shrink_to_fit` never compacts: it leaves the shared array's waste to the threshold.
-- The order of `entries` can change when a key is added, or at `reserve` or `shrink_to_fit`. A sweep leaves the remaining keys in their order.
+- A trim turns the lists' spare room into waste, compacts once if the waste is then past the threshold, and frees all that `shrink_to_fit` does. It takes time in proportion to the table's size plus the shared array's.
+- A trim's report counts just the spare room that the lists gave up, whether or not it compacts. Waste that was already there isn't counted.
+- A trimmed list that grows gets spare room again, as any list does.
+- The order of `entries` can change when a key is added, or at `reserve`, `shrink_to_fit` or a trim. A sweep leaves the remaining keys in their order.
 - A sweep of the values asks about one key's values in a row, oldest first, and never about a replacement. It doesn't sort or merge values.
 - A sweep reports how many values it removed and how many keys disappeared. A replacement isn't a removal.
 - A sweep compacts after its last answer, if at all. One that removes nothing leaves the shared array's cells, waste and count of compactions as they were.
