@@ -427,6 +427,16 @@ pub fn MultiMap.shrink_to_fit(edit self) {
   @renew_runs()
 }
 
+// For a map that's finished. Takes away each list's spare room, frees what `shrink_to_fit` does,
+// and returns how many cells the lists gave up. Those are then waste, so they leave the shared
+// array only if the waste is past the threshold.
+pub fn MultiMap.trim(edit self) -> ignorable Size {
+  given_up = @fit_runs()
+  @compact_if_due()
+  @shrink_to_fit()
+  given_up
+}
+
 fn MultiMap.extend_at(edit self, at: Int, values: [V]) {
   claim if (old self).valid_key_at(at) is some(key) and values.size > 0 {
     @is_valid() and @sets_list(old self, key, (old self).list(key) + values)
@@ -629,6 +639,17 @@ fn MultiMap.follow(edit self, moves: Moves) {
       proof if can_follow { slots.payload_is_changed(before, @slots, at) }
     } else {
       @slots.unmark(at, sweep)
+    }
+  }
+}
+
+// Returns how many cells the runs gave up. It may leave a compaction due.
+fn MultiMap.fit_runs(edit self) -> Size {
+  var sweep = @slots.marked.sweep(), given_up = 0
+  loop {
+    at = @slots.marked.next(edit sweep) else return given_up
+    if @slots.is_filled(at) and edit @slots.payload(at) is :run(run) {
+      given_up += @runs.fit(edit run)
     }
   }
 }

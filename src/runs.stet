@@ -224,6 +224,19 @@ pub fn Runs.trim(edit self, edit run: Run) {
   @update(edit run, trimmed)
 }
 
+// Gives up all of a run's spare room, and returns how many cells that was. It also frees a record
+// that the run no longer needs, or else `shrink_to_fit` would keep room for it.
+pub fn Runs.fit(edit self, edit run: Run) -> Size {
+  require not @values(run).is_empty()
+
+  extent = @extent(run)
+  fitted = Extent { ..extent, capacity: extent.size }
+  if fitted.end() < extent.end() { @abandon(fitted.end(), extent.end()) }
+  if run is :recorded(id) { @free_ids.push(id) }
+  run = @run_for(fitted)
+  extent.capacity - extent.size
+}
+
 // Abandons a run's cells, and frees its record.
 pub fn Runs.close(edit self, run: Run) {
   claim if (old self).is_valid() and (old self).holds(run) { @replaces(old self, run, no_run) }

@@ -63,6 +63,14 @@ test "a run gives up room only when it's less than half full" {
   }
 }
 
+test "a run that's fitted gives up all of its room, and any record that it no longer needs" {
+  size = each(2, 170, 171, 255, 256)
+  var runs = Runs<Int>.new(max_waste_percent: 100), run = runs.open(7, List.filled(size - 1, 7))
+  expect runs.fit(edit run) == size / 2 and runs.fit(edit run) == 0
+  expect runs.extent(run) == Extent { start: 0, size, capacity: size } and runs.wasted() == size / 2
+  expect runs.records.size - runs.free_ids.size == Int(size > 255)
+}
+
 type Pick = Int where 0 <= it <= 40
 
 type Step =
@@ -71,6 +79,7 @@ type Step =
   | extend(Pick, Pick)
   | remove_at(Pick, Pick)
   | keep_even(Pick)
+  | fit(Pick)
   | close(Pick)
 
 test "runs never share a cell, and every other cell counts as waste" (
@@ -120,6 +129,7 @@ fn apply(edit runs: Runs<Int>, step: Step, edit open: List<Run>) {
       _ = runs.retain(edit open[pick % open.size], value => value % 2 == 0)
       trim_or_close(edit runs, edit open, pick % open.size)
     }
+    :fit(pick) => _ = runs.fit(edit open[pick % open.size])
     :close(pick) => runs.close(open.remove(pick % open.size))
   }
 }
