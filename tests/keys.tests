@@ -6,7 +6,7 @@ import multimap/hashing { Hashed, TableKey }
 // There are enough keys for the table to grow many times. A few of them get most of the values, so
 // that their lists need records.
 fn expect_same_as_map<K: TableKey + Key>(keys: [K], seed: u64) {
-  has_sweeps = each(false, true)
+  (has_sweeps, has_trims) = each((false, false), (true, false), (true, true))
   var map = MultiMap<K, Int>.new(seed: seed), plain = Map<K, List<Int>>(), rng = random.new(seed)
   for turn in 0..6000 {
     key = keys[rng.below(if turn % 2 == 0 { keys.size } else { 3 })]
@@ -23,6 +23,7 @@ fn expect_same_as_map<K: TableKey + Key>(keys: [K], seed: u64) {
     expect map.get(key.lookup()) == plain[key]
     if turn % 1500 == 1499 {
       if has_sweeps { sweep_both(edit map, edit plain, dropped: keys[turn / 1500]) }
+      if has_trims { map.trim() }
       plain.retain((_, values) => not values.is_empty())
       expect map.key_count() == plain.size and map.entries().count() == plain.size
       expect map.entries().all(entry => entry.values == plain[entry.key])

@@ -106,3 +106,41 @@ test "the memory that a sweep keeps goes back at the next compaction, or with th
   asked_again = bytes_to_add_list(edit map, key: 8) >= long_list.size * value_bytes
   expect asked_again == (kept == 0 or compacts_again)
 }
+
+test "a trim gives back the slots of removed keys, and the room in the lists" {
+  var map = MultiMap<Int, Int>.new()
+  for key in 0..1000 { map.append(key, key) }
+  for key in 4..1000 { map.remove_key(key) }
+  for key in 0..4 { map.extend(key, long_list) }
+  map.trim()
+  expect bytes_to_add_keys(edit map, first: 4, count: 500) >= 500 * value_bytes
+  expect bytes_to_add_list(edit map, key: 4) >= long_list.size * value_bytes
+}
+
+test "a trim gives back the memory that a sweep kept, even if it doesn't compact" {
+  var map = MultiMap<Int, Int>.new(max_waste_percent: 50)
+  for key in 0..8 { map.extend(key, long_list) }
+  map.sweep_keys((key, _) => key < 2)
+  map.trim()
+  expect map.space().compactions == 1
+  expect bytes_to_add_list(edit map, key: 8) >= long_list.size * value_bytes
+}
+
+// The lists need records until they're trimmed, and again when they grow.
+test "a trim leaves nothing for shrink_to_fit to give back" {
+  var trimmed = MultiMap<Int, Int>.new(max_waste_percent: 100)
+  var shrunk = MultiMap<Int, Int>.new(max_waste_percent: 100)
+  for key in 0..100 {
+    trimmed.extend(key, long_list[..200])
+    shrunk.extend(key, long_list[..200])
+  }
+
+  trimmed.trim()
+  shrunk.trim()
+  shrunk.shrink_to_fit()
+  expect bytes_to_grow_lists(edit trimmed) == bytes_to_grow_lists(edit shrunk)
+}
+
+fn bytes_to_grow_lists(edit map: MultiMap<Int, Int>) -> Int {
+  sim.bytes_allocated(() => for key in 0..map.key_count() { map.append(key, key) })
+}

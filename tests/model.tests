@@ -42,6 +42,7 @@ type Step =
   | sweep_keys(KeyRule)
   | reserve(Item)
   | shrink_to_fit
+  | trim
   | set_threshold(Percent)
   | clear
 
@@ -56,7 +57,7 @@ fn Step.among(self, key_count: Int) -> Step {
     :remove_key(key) => :remove_key(key % key_count)
     :keep_below(key, limit) => :keep_below(key % key_count, limit)
     :sweep_values(_) | :sweep_keys(_) => self
-    :reserve(_) | :shrink_to_fit | :set_threshold(_) | :clear => self
+    :reserve(_) | :shrink_to_fit | :trim | :set_threshold(_) | :clear => self
   }
 }
 
@@ -101,7 +102,7 @@ fn Model.apply(edit self, step: Step) -> Int? {
       @pairs.retain(pair => kept.has(pair.key))
     }
     :clear => @pairs.clear()
-    :reserve(_) | :shrink_to_fit | :set_threshold(_) => {}
+    :reserve(_) | :shrink_to_fit | :trim | :set_threshold(_) => {}
   }
 
   none
@@ -120,11 +121,21 @@ fn apply(edit map: MultiMap<Int, Int>, step: Step) -> Int? {
     :sweep_keys(rule) => check_sweep_of_keys(edit map, rule)
     :reserve(more) => map.reserve(more)
     :shrink_to_fit => map.shrink_to_fit()
+    :trim => check_trim(edit map)
     :set_threshold(percent) => map.set_max_waste_percent(percent)
     :clear => map.clear()
   }
 
   none
+}
+
+fn cells_in_lists(map: MultiMap<Int, Int>) -> Int { map.space().cells - map.space().wasted }
+
+// Each list needs a cell for each value, so if the totals agree then none has any more.
+fn check_trim(edit map: MultiMap<Int, Int>) {
+  held = cells_in_lists(map)
+  filled = map.entries().map(entry => entry.values.size).filter(size => size > 1).sum()
+  expect map.trim() == held - filled and cells_in_lists(map) == filled
 }
 
 data Listing { key: Int, values: List<Int> }
@@ -190,7 +201,7 @@ fn expect_same_values(map: MultiMap<Int, Int>, model: Model) {
   expect map.entries().all(entry => entry.values == lists[entry.key])
 
   listed = lists.map(values => values.size).filter(size => size > 1).sum()
-  expect listed <= map.space().cells - map.space().wasted <= 2 * listed
+  expect listed <= cells_in_lists(map) <= 2 * listed
 }
 
 // The space that a step should leave, given what it leaves in a copy that never compacts.
@@ -268,12 +279,14 @@ fn random_sweep(edit rng: Rng) -> Step {
 
 // Many keys come and go, while three lists gain and lose their records.
 test "it agrees over a long run of every kind of step" {
-  (seed, has_sweeps) = (each(0..6), each(false, true))
+  seed = each(0..6)
+  (has_sweeps, has_trims) = each((false, false), (true, false), (true, true))
   var rng = random.new(seed)
   steps = List.filled_by<Step>(1200, turn => {
     if turn == 800 { return :clear }
     key = rng.below(if turn % 2 == 0 { many_keys } else { 3 })
     if has_sweeps and turn % 20 == 19 { return random_sweep(edit rng) }
+    if has_trims and rng.below(15) == 0 { return :trim }
     match rng.below(20) {
       0 | 1 => :extend_to(key % 3, Edge.all[rng.below(Edge.all.size)])
       2 | 3 => :extend(key, List.filled_by<Item>(rng.below(6), _ => rng.below(13)))
