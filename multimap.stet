@@ -421,6 +421,7 @@ pub fn MultiMap.reserve(edit self, more_keys: Size) {
 // to the threshold.
 pub fn MultiMap.shrink_to_fit(edit self) {
   claim if (old self).is_valid() { @keeps_lists(old self) and @runs.has_cells_of(old @runs) }
+  claim if (old self).is_valid() { @keeps_capacities(old self) }
 
   @slots.shrink_to_fit()
   proof if (old self).is_valid() { lists_stay_in_place(old self, self) }
@@ -431,6 +432,20 @@ pub fn MultiMap.shrink_to_fit(edit self) {
 // and returns how many cells the lists gave up. Those are then waste, so they leave the shared
 // array only if the waste is past the threshold.
 pub fn MultiMap.trim(edit self) -> ignorable Size {
+  spec was_valid = (old self).is_valid()
+
+  claim if was_valid { @keeps_lists(old self) }
+
+  // No list holds more cells than it has values, and a lone value still holds none.
+  claim every key: K {
+    if was_valid {
+      @capacity_of(key) == if @list(key).size <= 1 { 0 } else { @list(key).size }
+    }
+  }
+
+  claim if was_valid { result == (old self).cells_in_lists() - @cells_in_lists() }
+  claim if was_valid { @has_compacted_as_due(old self) }
+
   given_up = @fit_runs()
   @compact_if_due()
   @shrink_to_fit()
@@ -596,6 +611,7 @@ fn MultiMap.settle(edit self, at: Int, run: Run, before: ProofOnly<MultiMap<K, V
 
 inline fn MultiMap.compact_if_due(edit self, may_copy: Bool = true) {
   claim if (old self).is_sound() { @is_valid() and @keeps_lists(old self) }
+  claim if (old self).is_sound() { @keeps_capacities(old self) }
   claim if (old self).is_within_threshold() { identical(self, old self) }
 
   if @runs.compact_if_due(may_copy) is some(moves) {
@@ -645,11 +661,29 @@ fn MultiMap.follow(edit self, moves: Moves) {
 
 // Returns how many cells the runs gave up. It may leave a compaction due.
 fn MultiMap.fit_runs(edit self) -> Size {
+  spec was_sound = (old self).is_sound()
+
+  claim if was_sound { @has_given_up(old self, result) }
+  claim every key: K {
+    if was_sound { @is_full(key) }
+  }
+
   var sweep = @slots.marked.sweep(), given_up = 0
   loop {
+    invariant sweep.is_of(@slots.marked)
+    invariant if was_sound { @has_given_up(old self, given_up) }
+    invariant every key: K {
+      if was_sound { @is_full(key) or @is_ahead(sweep, key) }
+    }
+
+    spec before = self
     at = @slots.marked.next(edit sweep) else return given_up
     if @slots.is_filled(at) and edit @slots.payload(at) is :run(run) {
       given_up += @runs.fit(edit run)
+      proof if was_sound and before.slots.key_at(at) is some(key) {
+        slots.payload_is_changed(before.slots, @slots, at)
+        one_list_is_changed(before, self, key)
+      }
     }
   }
 }
@@ -660,6 +694,8 @@ fn MultiMap.renew_runs(edit self) {
   claim if was_valid {
     @is_valid() and @keeps_lists(old self) and @runs.has_cells_of(old @runs)
   }
+
+  claim if was_valid { @keeps_capacities(old self) }
 
   records = @runs.shrink_to_fit()
   var sweep = @slots.marked.sweep()

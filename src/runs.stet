@@ -227,7 +227,13 @@ pub fn Runs.trim(edit self, edit run: Run) {
 // Gives up all of a run's spare room, and returns how many cells that was. It also frees a record
 // that the run no longer needs, or else `shrink_to_fit` would keep room for it.
 pub fn Runs.fit(edit self, edit run: Run) -> Size {
+  spec was_held = (old self).is_valid() and (old self).holds(old run)
+
   require not @values(run).is_empty()
+  claim if was_held { @replaces(old self, old run, run) and @holds(run) }
+  claim if was_held { identical(@list(run), (old self).list(old run)) }
+  claim @place(run).capacity == @place(run).size == (old self).place(old run).size
+  claim @reserved == old @reserved - result and @cells.size == old @cells.size
 
   extent = @extent(run)
   fitted = Extent { ..extent, capacity: extent.size }

@@ -133,6 +133,18 @@ proof fn one_list_is_changed<K: TableKey, V: Plain>(
   }
 }
 
+spec fn MultiMap.is_full(self, key: K) -> Bool { @capacity_of(key) == @cells_of(key).size }
+
+// The lists have given up this many cells, and nothing else has happened.
+spec fn MultiMap.has_given_up(self, before: MultiMap<K, V>, cells: Int) -> Bool {
+  @is_sound()
+    and @keeps_lists(before)
+    and @cells_in_lists() == before.cells_in_lists() - cells
+    and @runs.cell_count() == before.runs.cell_count()
+    and @runs.compactions == before.runs.compactions
+    and @threshold() == before.threshold()
+}
+
 // The key in a slot, if all that has happened to a sound map is that the key's run became `run`.
 spec fn MultiMap.shortened_key(self, before: MultiMap<K, V>, at: Int, run: Run) -> K? {
   key = try before.sound_key_at(at)

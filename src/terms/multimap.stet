@@ -91,6 +91,13 @@ pub spec fn MultiMap.has_room(self, key: K, more: Int) -> Bool {
 pub spec fn MultiMap.start_of(self, key: K) -> Int { @cells_of(key).start }
 pub spec fn MultiMap.capacity_of(self, key: K) -> Int { @cells_of(key).capacity }
 
+pub spec fn MultiMap.keeps_capacities(self, before: MultiMap<K, V>) -> Bool {
+  every key: K { @capacity_of(key) == before.capacity_of(key) }
+}
+
+// How many cells the lists hold in all, including their spare room.
+pub spec fn MultiMap.cells_in_lists(self) -> Int { @runs.cell_count() - @runs.waste() }
+
 // A new map is valid, and every call keeps it so.
 pub spec fn MultiMap.is_valid(self) -> Bool { @is_sound() and @is_within_threshold() }
 
