@@ -35,6 +35,7 @@ demo/main.stet is a longer example: `stet build demo/main.stet -o tmp/demo && tm
 | `space()` | Returns the shared array's `cells`, how many are `wasted`, and its `compactions` so far. |
 | `set_max_waste_percent(percent)` | Changes the threshold, and compacts if the waste is past it. |
 | `reserve(more_keys)`, `shrink_to_fit()` | Make room for keys ahead of time, or free what's spare. |
+| `trim()` | Takes away every list's spare room, returns how many cells that was, and frees what's spare. |
 
 A key disappears with its last value. Lookups, appends and removals at either end of a list take constant time on average. Other removals take time in proportion to that key's list.
 
@@ -71,10 +72,39 @@ A sweep compacts once at most, after your last answer, and only if the waste is 
 
 Its time is in proportion to the table's size plus the shared array's. On 1.1 million Text keys with 3 million values, deleting a fifth of the items and renumbering the rest takes 40 to 50 ms, at any threshold. Pruning a million of the keys takes about 60 ms. The peak is 130 MB, with or without the sweep. To measure yours: `stet build bench/sweeps.stet -o tmp/sweeps && command time -v tmp/sweeps values 0`.
 
-## The threshold
-Relocations and removals leave cells that no list owns. When *more* than `max_waste_percent` of the shared array is such waste (25 by default), the call that caused it slides the lists together. That visits the whole array, so its cost for each wasted cell rises as the threshold falls. At 0, any call that leaves a gap pays for it in full, though a sweep only pays once. At 100 the map never compacts, and the array can keep growing.
+## Trimming a finished index
+Lists keep spare room for their next values, even after `shrink_to_fit`. Once you'll only be reading, `trim` leaves each list exactly as many cells as it has values:
 
-Apart from waste, a list owns at most twice the cells that it fills, and a bit for each. One that owns more than 255 cells also has a 24-byte record. With u32 values, a slot takes 17 bytes for an Int key. It takes 65 for a Text, as well as the Text's own allocation, because it has a copy of up to 31 of the key's bytes to save a cache miss. At most four fifths of the slots are used. Removing keys doesn't shrink the hash table until you call `shrink_to_fit`.
+```stet
+import local/multimap { MultiMap }
+
+fn main() {
+  var index = MultiMap<Text, u32>.new()
+  index.extend("bird", [7, 3, 9, 3])
+  index.extend("river", [3, 4])
+
+  index.set_max_waste_percent(0)  // So that all of the room leaves the shared array.
+  given_up = index.trim()
+  Console.print("{given_up} cells went, and {index.space().cells} are left")  // 3 and 6
+  index.set_max_waste_percent(25)  // So that later changes don't each compact.
+}
+```
+
+It returns how many cells of spare room the lists gave up, which you may ignore. Those cells become waste, and **a trim only compacts if the waste is then past the threshold,** like any other call. Otherwise they stay in the shared array, so set the threshold to 0 first if you want them all back.
+
+It also frees all that `shrink_to_fit` does, and like that, it may change the order of `entries`. It copies the shared array to a smaller allocation, and briefly holds both. Its time is in proportion to the table's size plus the shared array's: about 20 ms for 200,000 lists of six values.
+
+**Appending to a trimmed map** works, but costs more at first:
+- **A list's first append usually moves the whole list,** since there's no room after it. That leaves a gap, and gives the list spare room of half its size, so its next appends are as cheap as ever. Appending once to each of those 200,000 lists takes about 32 ms, against 8 ms if they weren't trimmed.
+- **At a threshold of 0, each of those moves compacts the whole array.** That's about 1.3 ms a list there, or over four minutes for all of them. So raise the threshold before you append to many lists.
+- **The first growth reallocates** the shared array, and the first new key rebuilds the hash table, as they do after `shrink_to_fit`.
+
+To measure yours: `stet build bench/trim.stet -o tmp/trim && tmp/trim trim 25 200000`.
+
+## The threshold
+Relocations, removals and trims leave cells that no list owns. When *more* than `max_waste_percent` of the shared array is such waste (25 by default), the call that caused it slides the lists together. That visits the whole array, so its cost for each wasted cell rises as the threshold falls. At 0, any call that leaves a gap pays for it in full, though a sweep only pays once. At 100 the map never compacts, and the array can keep growing.
+
+Apart from waste, a list owns at most twice the cells that it fills, and a bit for each. One that owns more than 255 cells also has a 24-byte record. With u32 values, a slot takes 17 bytes for an Int key. It takes 65 for a Text, as well as the Text's own allocation, because it has a copy of up to 31 of the key's bytes to save a cache miss. At most four fifths of the slots are used. Removing keys doesn't shrink the hash table until you call `shrink_to_fit` or `trim`.
 
 ## Keys and values
 Values are plain data, such as ids or records of numbers. Keys can be integers, Bool, Char or Text, or tuples, lists, arrays, variants and `data` records of those. A Text key is looked up by a Str, with no copy.
@@ -134,6 +164,7 @@ These are proved for any sequence of calls on a new map, with any threshold and 
 - **A sweep's questions.** Even if your function has effects, `sweep_values` asks about each key's values exactly once, oldest first, and the key ends up with just your answers, in order. `sweep_keys` asks once about each key, with all of its values, and they all stay or all go, as you said.
 - **A sweep's report** counts just the values and keys that went. If none did, `space()` is as it was.
 - **A sweep's compaction** comes after the last answer, once at most, and exactly when the waste that it leaves is past the threshold.
+- **A trim** changes no key's values or their order, nor the counts of keys and values. It leaves each list exactly as many cells as it has values, and a lone value none. Its report is the fall in the cells that lists own. It compacts once at most, and exactly when the waste that it leaves is past the threshold.
 - **`clear`** leaves no keys, and keeps the threshold, the seed and the count of compactions.
 - **Short Texts.** A lookup compares only the copy in the slot, and no other Text has the same one.
 
@@ -142,10 +173,10 @@ The proofs stop at these points:
 - **A type of key has to be sound:** each lookup stands for exactly one key, and has that key's hash. The hash may be as bad as you like. That's proved of the integers, Bool, Char and Text, and of one sample each of a tuple, a record, a variant, a list, an array and a key with its own line for TableKey. Nothing checks that your own line is sound. The proofs don't apply if two keys that differ can match, as when a key ignores case, so that's only tested.
 - **`retain` is proved for a `keep` that has no effects.** That it asks about each value once, oldest first, is only tested.
 - **A sweep's proofs see your function through two one-line wrappers,** in src/questions.stet. That those pass each question and answer on, and that nothing else calls your function, is only tested. So is that one key's values come in a row.
-- **They say nothing of time, or of what's allocated.** That `reserve` makes enough room and seldom grows the table, and that a compaction, `shrink_to_fit` and `clear` give memory back, is only tested, by watching when the map next allocates. So is that a sweep copies nothing. It's also only tested that keys are spread out, when the order of `entries` stays the same, and what `is_empty` says.
+- **They say nothing of time, or of what's allocated.** That `reserve` makes enough room and seldom grows the table, and that a compaction, `shrink_to_fit`, `trim` and `clear` give memory back, is only tested, by watching when the map next allocates. So is that a sweep copies nothing. It's also only tested that keys are spread out, when the order of `entries` stays the same, and what `is_empty` says.
 
 The claims are in multimap.stet, and `stet prove --list-claims` lists them. They're about a map that `is_valid()`, which a new one is and every call keeps. Their terms are defined in src/terms/, and their lemmas are in src/proofs/. proved.stet shows that the built-in keys are sound.
 
-The tests check the same rules on real runs. Generated and long random sequences of every call are compared with a plain list of pairs after each one, on up to 48 keys, and with lists on both sides of 255 cells. Text, integer, compound and callers' own keys are compared with a Map of Lists. Last, the scripts in test/ run the built package on a million keys, and put time limits on the sweeps that could be quadratic.
+The tests check the same rules on real runs. Generated and long random sequences of every call are compared with a plain list of pairs after each one, on up to 48 keys, and with lists on both sides of 255 cells. Text, integer, compound and callers' own keys are compared with a Map of Lists. Last, the scripts in test/ run the built package on a million keys, and put time limits on the sweeps and trims that could be quadratic.
 
 Indexes and arithmetic that the compiler can't prove safe are checked at run time. A record's id has 32 bits, so a map panics if more than 2^32 of its lists need a record at once. Those are the lists that have owned more than 255 cells, or have started past the array's first 2^32.
