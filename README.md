@@ -158,24 +158,26 @@ bench/tags.stet times a whole index: a million items with three tags each, ten m
 These are proved for any sequence of calls on a new map, with any threshold and seed:
 - **Order.** `get` returns just the values that were added to a key and not removed, in the order that they were added, with any replacement in its value's position. Each removal takes out the values that it should, and returns what the table above says.
 - **Other keys.** No call on one key changes another key's values. Nor does a compaction, `reserve` or `shrink_to_fit` change any.
-- **Keys.** `has` is true exactly as long as a key has a value. `entries` gives each such key once, with its own values. `key_count` and `value_count` start at 0, and change by just what comes and goes.
-- **Waste.** `space().wasted` is the number of cells that no list owns, and no call leaves it past the threshold. The map only compacts when it's past, and that leaves none.
-- **Space.** A lone value owns no cells, and a longer list at most twice what it fills. A list that has room after it grows without moving.
+- **Keys.** `has` is true exactly as long as a key has a value. `entries` gives each such key once, with its own values. `key_count` and `value_count` count just the keys and values that are there.
+- **Waste.** `space().wasted` is the number of cells that no list owns, and no call leaves it past the threshold. The map only compacts when the waste is past the threshold, and a compaction leaves no waste.
+- **Space.** A lone value owns no cells, and a longer list at most twice what it fills. A list grows without moving if there's room after it.
 - **A sweep's questions.** Even if your function has effects, `sweep_values` asks about each key's values exactly once, oldest first, and the key ends up with just your answers, in order. `sweep_keys` asks once about each key, with all of its values, and they all stay or all go, as you said.
 - **A sweep's report** counts just the values and keys that went. If none did, `space()` is as it was.
 - **A sweep's compaction** comes after the last answer, once at most, and exactly when the waste that it leaves is past the threshold.
-- **A trim** changes no key's values or their order, nor the counts of keys and values. It leaves each list exactly as many cells as it has values, and a lone value none. Its report is the fall in the cells that lists own. It compacts once at most, and exactly when the waste that it leaves is past the threshold.
+- **A trim** changes no key's values or their order, nor the counts of keys and values. It leaves each list exactly as many cells as it has values, and a lone value none. It returns how many cells the lists gave up. It compacts once if the waste is then past the threshold, and otherwise the shared array keeps all of its cells.
 - **`clear`** leaves no keys, and keeps the threshold, the seed and the count of compactions.
-- **Short Texts.** A lookup compares only the copy in the slot, and no other Text has the same one.
+- **Text keys.** One is never mistaken for another, though a key of up to 31 bytes is only compared by its copy in the slot.
 
 The proofs stop at these points:
 - **They cover calls that return.** That no call panics or loops forever is only tested.
-- **A type of key has to be sound:** each lookup stands for exactly one key, and has that key's hash. The hash may be as bad as you like. That's proved of the integers, Bool, Char and Text, and of one sample each of a tuple, a record, a variant, a list, an array and a key with its own line for TableKey. Nothing checks that your own line is sound. The proofs don't apply if two keys that differ can match, as when a key ignores case, so that's only tested.
+- **They were run on sample types of key and value,** including Text and Int keys with integer values. To prove a rule for your own types, put a claim on a function of yours that uses the map.
+- **A key has to match itself and no other key, and always get the same hash,** however poor. That's proved of the integers, Bool, Char and Text, and of one sample each of a tuple, a record, a variant, a list, an array and a key with its own `TableKey` lookup. Nothing checks it for a key whose hash or lookup you write. Keys that ignore case are only tested. A key that holds a NaN doesn't match itself, so `get` never finds its values.
 - **`retain` is proved for a `keep` that has no effects.** That it asks about each value once, oldest first, is only tested.
-- **A sweep's proofs see your function through two one-line wrappers,** in src/questions.stet. That those pass each question and answer on, and that nothing else calls your function, is only tested. So is that one key's values come in a row.
-- **They say nothing of time, or of what's allocated.** That `reserve` makes enough room and seldom grows the table, and that a compaction, `shrink_to_fit`, `trim` and `clear` give memory back, is only tested, by watching when the map next allocates. So is that a sweep copies nothing. It's also only tested that keys are spread out, when the order of `entries` stays the same, and what `is_empty` says.
+- **A sweep calls your function through a one-line wrapper,** in src/questions.stet, and the proofs are about that wrapper's calls. It's only tested that your function gets just those calls, that its answers are passed back, and that one key's values come in a row.
+- **They say nothing of time, or of how much memory is allocated.** It's only tested that `reserve` makes enough room and seldom grows the table, that a sweep copies nothing, and that keys are spread over the table. So is that a compaction, `shrink_to_fit`, `trim` and `clear` free memory, which the tests infer from when the map next allocates.
+- **`is_empty` is only tested,** and so are the promises that `entries` keeps its order.
 
-The claims are in multimap.stet, and `stet prove --list-claims` lists them. They're about a map that `is_valid()`, which a new one is and every call keeps. Their terms are defined in src/terms/, and their lemmas are in src/proofs/. proved.stet shows that the built-in keys are sound.
+The claims are in multimap.stet, and `stet prove --list-claims` lists them. They're about a map that `is_valid()`, which a new one is and every call keeps. Their terms are defined in src/terms/, and their lemmas are in src/proofs/. proved.stet has the proofs about the built-in keys.
 
 The tests check the same rules on real runs. Generated and long random sequences of every call are compared with a plain list of pairs after each one, on up to 48 keys, and with lists on both sides of 255 cells. Text, integer, compound and callers' own keys are compared with a Map of Lists. Last, the scripts in test/ run the built package on a million keys, and put time limits on the sweeps and trims that could be quadratic.
 
