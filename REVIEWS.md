@@ -21,3 +21,50 @@ Everything ran in optimized builds of a separate program that added the package 
 4. **The map's proofs are for sample types, and not for each user's.** The README didn't say so. I saw no type go wrong, and a caller's own claim about `append`, `trim` and `get` was proved with u16 keys and records that hold a float. Should proved.stet call every method, for more types?
 
 Two slow cases that the owner has already accepted are still there: taking the first of `entries` over and over (0.7 s for 40,000 keys), and a bare id as the hash (0.7 s for 50,000 multiples of 832,040).
+
+## 2027-01-07, of 0115942
+**One bug found:** four minutes of work where a second would do. I saw no wrong answer or panic. The four gaps in the review above are still open, and there's one more.
+
+### The bug: a map that's filled with the first few entries of many other maps takes quadratic time
+This keeps any ten keys from each batch, and gathers them in one index. It uses the built-in hash and every default, and no key is chosen by an attacker.
+
+```stet
+import local/multimap { MultiMap }
+
+fn main() {
+  var all = MultiMap<Int, u32>.new()
+  for batch in 0..100_000 {
+    var small = MultiMap<Int, u32>.new()
+    for i in 0..100 { small.append(batch * 100 + i, 1) }
+    for entry in small.entries().list().first_items(10) { all.extend(entry.key, entry.values) }
+  }
+
+  Console.print("{all.key_count()}")
+}
+```
+
+**The right answer** is 1000000, in about a second. SPEC.md is about indexes of a million keys, and the README says that lookups and appends take constant time on average, and that keys come in no particular order. It takes 0.8 s if `all` is a `Map<Int, List<u32>>`, and 1.0 s if `all` is given `seed: 1`. Copying all ten million keys, and not just ten from each batch, takes 1.2 s.
+
+**The program** prints 1000000 after **241 s**, in an optimized build. The finished index stays slow to read, where the README gives 14 ns for a `get`:
+
+| Batches | Keys in `all` | Time to build | A `get` afterwards |
+|-:|-:|-:|-:|
+| 10,000 | 100,000 | 1.3 s | 6,000 ns |
+| 20,000 | 200,000 | 6 s | 18,000 ns |
+| 40,000 | 400,000 | 33 s | 37,000 ns |
+
+It also happens with Text keys (8 s for 200,000), with 50 keys of each 100 (11 s for 500,000), with one key of each 20 (2 s for 100,000), and when `sweep_keys` keeps each batch's first ten and the whole batch is then copied (6.5 s for 200,000).
+
+This isn't one of the two slow cases that the owner accepted: nothing is taken twice from one map, and the hash isn't the caller's. Neither the README nor the notes warn of it, or say to give maps different seeds.
+
+### For the owner to decide
+5. **A key with its own `equals` can be split in two without warning.** Give `type Login { name: Text }` an `equals` that ignores case, and `Login is Hashed { may read }`, which hashes its fields. "Ann" and "ANN" are then `==`, but appending to each makes two keys, and each `get` returns one of the two values. A comment in hashing.stet says that equal values must have equal hashes, but the README's section on keys doesn't, and says "A poor hash only costs time". Should it state that rule?
+
+### What else was tried
+All of it was in a separate program that added the package, and found nothing.
+- **Other builds.** 1.2 million random calls against a model, in each of an optimized, a development, a JavaScript and a Wasm build. All four agreed, even on `space()` and the order of `entries`. The model also checked the questions of a `retain` that has effects, and that sweeps keep the order of `entries`.
+- **Other types of key:** refined, distinct, boxed and frozen Texts, a refined Text with its own lookup that ignores case, optionals, `()`, and extreme u64s and i128s. A Set, a Deque, a Decimal and a Duration are refused when the program is built.
+- **Arguments that come from the same map,** as in `append(k, get(k)[0])`, with values of up to 64 KB. They're right, and don't copy the map. Changing the map in a loop over `get` or `entries` is refused.
+- **Hidden copies,** in optimized and development builds: sweeps and a trim of a million keys, and sweeps and visits of a 1 MB key with a million values.
+- **Eight tasks** that append to and trim one shared map.
+- **`stet release --scripts`** passes on a fresh clone.
