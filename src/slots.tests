@@ -171,3 +171,74 @@ test "texts in a regular pattern are spread out" {
   for n in 0..12_000 { slots.put("{before}{n}{after}", n) }
   expect slots.longest_search() < 20
 }
+
+// Which keys to take from each of many tables, by their places in its walk, and where to put them.
+data Gathering {
+  table_size: Int where 2 <= it <= 10_000,
+  first_percent: Int where 0 <= it < 100,
+  percent: Int where 1 <= it <= 100,
+  stride: Int where 1 <= it <= 3,
+  keys_before: Int where 0 <= it <= 4000,
+  room_per_key: Int where 0 <= it <= 20,
+  seed: u64,
+}
+
+fn Gathering.picks<K: TableKey>(self, key_of: fn(Int) -> K) -> List<Int> {
+  first = @table_size * @first_percent / 100
+  end = min(first + (@table_size * @percent).ceil_div(100), @table_size)
+  var picks = List<Int>()
+  for start in 0..20_000 by @table_size {
+    var other = Slots<K, Int>.new(@seed)
+    for n in start..start + @table_size { other.put(key_of(n).lookup(), n) }
+    order = other.walked()
+    for place in first..end by @stride { picks.push(order[place]) }
+  }
+
+  picks
+}
+
+// How many slots a search for a key passes before it finds it.
+fn Slots.distance(self, key: K.Lookup) -> Int {
+  at = @position(key) else panic("the key was added")
+  at - @home(@probe(key).hash)
+}
+
+fn expect_short_searches<K: TableKey>(gathering: Gathering, key_of: fn(Int) -> K) {
+  keys = gathering.picks(key_of).map(key_of)
+
+  // Two groups a key, and a fixed amount more for the first keys that crowd.
+  limit = 2 * lane_count * keys.size + 40_000
+  var slots = Slots<K, Int>.new(gathering.seed), to_add = 0
+  slots.reserve(gathering.room_per_key * keys.size)
+  for n in 0..gathering.keys_before { slots.put(key_of(-1 - n).lookup(), 0) }
+  for key in keys {
+    slots.put(key.lookup(), 0)
+    to_add += slots.distance(key.lookup())
+  }
+
+  expect to_add <= limit
+  expect keys.sum(key => slots.distance(key.lookup())) <= limit
+  slots.shrink_to_fit()
+  expect keys.sum(key => slots.distance(key.lookup())) <= limit
+}
+
+// A caller's hash that's well mixed, but has no use for a seed.
+data Unseeded { number: Int }
+
+Unseeded is Hashed {
+  fn hash(self, _seed: u64) -> u64 { @number.hash(0) }
+}
+
+type KeyKind = int | text | unseeded
+
+test "keys that are picked by their places in other tables' walks are quick to add and find" (
+  gathering: Gathering,
+  kind: KeyKind,
+) {
+  set_time_limit(120s)
+  match kind {
+    :int => expect_short_searches(gathering, n => n)
+    :text => expect_short_searches<Text>(gathering, n => "tag/{n}")
+    :unseeded => expect_short_searches(gathering, number => Unseeded { number })
+  }
+}
