@@ -14,6 +14,8 @@
 8. A sweep compacts once at most, and only when the waste that it leaves would pass my threshold.
 9. Straight after a trim, no list holds more cells than it has values.
 10. A trim changes no key's values or their order.
+11. Keys that I take from other maps' visits or sweeps are about as quick to add and to find as any others.
+12. A visit or a sweep gives each key exactly once, with its own values in their order.
 
 ## Other rules
 - Wasted space is the cells of the shared array that belong to no list, as a percentage of that array. The spare room at a list's end isn't waste, and has its own bound in rule 6.
@@ -26,6 +28,7 @@
 - `clear` frees the map's memory, and keeps its threshold, its seed and its count of compactions.
 - A compaction frees the array's spare memory only once half of the array can be freed. A sweep's compaction frees it only if no list is left.
 - When `reserve` grows the table, it also leaves room for about half as many keys as the map already has.
+- The same calls with the same seed give the same order of keys on every run, even if the map has had to rearrange crowded keys. A map that was cleared orders its keys as a new one does.
 - `shrink_to_fit` never compacts: it leaves the shared array's waste to the threshold.
 - A trim turns the lists' spare room into waste, compacts once if the waste is then past the threshold, and frees all that `shrink_to_fit` does. It takes time in proportion to the table's size plus the shared array's.
 - A trim's report counts just the spare room that the lists gave up, whether or not it compacts. Waste that was already there isn't counted.

@@ -152,12 +152,14 @@ Adding keys is slower because growth moves whole slots, so call `reserve` if you
 
 `entries` starts its search from the same slot each time, and goes past the empty ones. So taking its first key and removing it, over and over, takes quadratic time: about a second for 40,000 keys. Use `sweep_keys` instead.
 
+You can gather keys from other maps' visits and sweeps, by any place in their order and with any seed. Such keys tend to have neighboring slots, so a map that finds its keys crowding together rearranges them, when a key is added or at `shrink_to_fit` or a trim. That usually happens once, and early, so an index of the first ten keys from each of 100,000 maps takes about half a second, including making the maps. If the map is already large, that one call takes up to about 50 ns a key, and briefly needs memory for about half of the keys again, even after `reserve`. Mild crowding is left alone, and adds about 10 ns to a lookup.
+
 bench/tags.stet times a whole index: a million items with three tags each, ten million lookups, a fifth of the items replaced, and a visit to every entry. That takes about 1.1 s and 54 MB with Int tags, and 2.2 s and 138 MB with Text tags. bench/unusual.stet times other uses, such as tiny maps and long keys.
 
 ## What's proved, and what's tested
 These are proved for any sequence of calls on a new map, with any threshold and seed:
 - **Order.** `get` returns just the values that were added to a key and not removed, in the order that they were added, with any replacement in its value's position. Each removal takes out the values that it should, and returns what the table above says.
-- **Other keys.** No call on one key changes another key's values. Nor does a compaction, `reserve` or `shrink_to_fit` change any.
+- **Other keys.** No call on one key changes another key's values. Nor does a compaction, `reserve`, `shrink_to_fit` or the rearranging of crowded keys change any.
 - **Keys.** `has` is true exactly as long as a key has a value. `entries` gives each such key once, with its own values. `key_count` and `value_count` count just the keys and values that are there.
 - **Waste.** `space().wasted` is the number of cells that no list owns, and no call leaves it past the threshold. The map only compacts when the waste is past the threshold, and a compaction leaves no waste.
 - **Space.** A lone value owns no cells, and a longer list at most twice what it fills. A list grows without moving if there's room after it.
@@ -174,11 +176,11 @@ The proofs stop at these points:
 - **A key has to match itself and no other key, and always get the same hash,** however poor. That's proved of the integers, Bool, Char and Text, and of one sample each of a tuple, a record, a variant, a list, an array and a key with its own `TableKey` lookup. Nothing checks it for a key whose hash or lookup you write. Keys that ignore case are only tested. A key that holds a NaN doesn't match itself, so `get` never finds its values.
 - **`retain` is proved for a `keep` that has no effects.** That it asks about each value once, oldest first, is only tested.
 - **A sweep calls your function through a one-line wrapper,** in src/questions.stet, and the proofs are about that wrapper's calls. It's only tested that your function gets just those calls, that its answers are passed back, and that one key's values come in a row.
-- **They say nothing of time, or of how much memory is allocated.** It's only tested that `reserve` makes enough room and seldom grows the table, that a sweep copies nothing, and that keys are spread over the table. So is that a compaction, `shrink_to_fit`, `trim` and `clear` free memory, which the tests infer from when the map next allocates.
+- **They say nothing of time, or of how much memory is allocated.** It's only tested that `reserve` makes enough room and seldom grows the table, that a sweep copies nothing, and that keys are spread over the table, even if they were gathered from other maps. So is that a compaction, `shrink_to_fit`, `trim` and `clear` free memory, which the tests infer from when the map next allocates.
 - **`is_empty` is only tested,** and so are the promises that `entries` keeps its order.
 
 The claims are in multimap.stet, and `stet prove --list-claims` lists them. They're about a map that `is_valid()`, which a new one is and every call keeps. Their terms are defined in src/terms/, and their lemmas are in src/proofs/. proved.stet has the proofs about the built-in keys.
 
-The tests check the same rules on real runs. Generated and long random sequences of every call are compared with a plain list of pairs after each one, on up to 48 keys, and with lists on both sides of 255 cells. Text, integer, compound and callers' own keys are compared with a Map of Lists. Last, the scripts in test/ run the built package on a million keys, and put time limits on the sweeps and trims that could be quadratic.
+The tests check the same rules on real runs. Generated and long random sequences of every call are compared with a plain list of pairs after each one, on up to 48 keys, and with lists on both sides of 255 cells. Text, integer, compound and callers' own keys are compared with a Map of Lists. Keys are picked at generated places in other tables' visits, and their searches have to stay short. Last, the scripts in test/ run the built package on a million keys, and put time limits on the sweeps, trims and gathering that could be quadratic.
 
 Indexes and arithmetic that the compiler can't prove safe are checked at run time. A record's id has 32 bits, so a map panics if more than 2^32 of its lists need a record at once. Those are the lists that have owned more than 255 cells, or have started past the array's first 2^32.

@@ -3,11 +3,15 @@
 // Each slot has a control byte. A search reads those sixteen at a time, from the key's home slot
 // up, until it has seen a group with an empty one. Most keys are within a slot or two of their
 // homes, so a search can fetch the right slot while it's still waiting for the control bytes.
+//
+// Every table starts by choosing homes in the same way, and changes to a way of its own if its keys
+// crowd together.
 
 import splitmix
 
 import ../hashing { TableKey }
 import ./bits { SparseSet, Sweep }
+import ./crowding { Crowding, would_crowd }
 import ./group { Group, deleted, empty, lane_count, tag_of }
 
 part terms/slots, proofs/slots
@@ -31,6 +35,8 @@ pub type Slots<K: TableKey, P: Plain> {
   // A byte for each slot, and then an empty group that ends any search. A new table has none.
   controls: List<u8> = [],
   home_count: Size = 0,
+  multiplier: u64 = splitmix.increment,  // An odd number, which decides each hash's home.
+  crowding: Crowding = Crowding.new(),
   pub readonly capacity: Size = 0,  // How many keys the table can hold without growing.
   pub readonly size: Size = 0,
   room: Size = 0,  // How many more of the empty slots may be filled.
@@ -48,7 +54,7 @@ pub inline fn Slots.probe(self, key: K.Lookup) -> Probe<K> {
   claim if is_sound_key<K>() { @is_probe_for(K.from_lookup(key), result) }
 
   digest = K.digest_of_text(K.text_to_digest(key), @seed)
-  hash = K.hash_of_digest(digest, @seed) else spread(K.hash_lookup(key, @seed))
+  hash = K.hash_of_digest(digest, @seed) else K.hash_lookup(key, @seed)
   Probe { digest, is_whole: K.is_whole_digest(digest), hash }
 }
 
@@ -110,8 +116,11 @@ pub inline fn Slots.insert(edit self, key: K.Lookup, probe: Probe<K>, payload: P
     @place_of(added) == result and identical(@get(added), some(payload))
   }
 
+  if @crowding.is_past_limit { @scatter() }
   @reserve(1)
-  at = @vacancy(@home(probe.hash))
+  home = @home(probe.hash)
+  at = @vacancy(home)
+  @crowding.count(at - home, @size)
   spec before = self
   @room -= Int(@controls[at] == empty)
   @controls[at] = tag_of(probe.hash)
@@ -168,14 +177,16 @@ pub inline fn Slots.reserve(edit self, more: Size) {
 
   if more > @room {
     spare = max(@size / 2 - 1, 0)
-    @rebuild(max(max(@capacity, min_capacity), @size + more + spare))
+    @rebuild(max(max(@capacity, min_capacity), @size + more + spare), @multiplier)
   }
 }
 
 pub fn Slots.shrink_to_fit(edit self) {
   claim if (old self).is_valid() { @is_valid() and @keeps_keys(old self) }
 
-  @rebuild(@size)
+  // Keys that had room enough in a large table may crowd a smaller one.
+  is_crowded = @size > 0 and would_crowd(@controls, share: F64(@size) / F64(@capacity))
+  @rebuild(@size, if is_crowded { @next_multiplier() } else { @multiplier })
   @slots.shrink_to_fit()
   @controls.shrink_to_fit()
 }
@@ -197,7 +208,7 @@ pub data Walk { step: Size = 0, block_start: Size = 0, left: u64 = 0 }
 
 // Returns the position of the walk's next key. Blocks are visited in bit-reversed order, so that
 // the keys so far are always spread over the whole range of hashes. From first to last, adding them
-// to another table would fill up one end of it, and take quadratic time.
+// to another table would fill up one end of it, and it would have to give all its keys new homes.
 pub inline fn Slots.next_position(self, edit walk: Walk) -> Int? {
   spec was_ours = @is_walked_by(old walk)
 
@@ -293,7 +304,7 @@ inline fn Slot.holds(self, key: K.Lookup, probe: Probe<K>) -> Bool {
 inline fn Slot.hash(self, seed: u64) -> u64 {
   claim if identical(@digest, digest_of(@key, seed)) { result == hash_of(@key, seed) }
 
-  K.hash_of_digest(@digest, seed) else spread(@key.hash_stored(seed))
+  K.hash_of_digest(@digest, seed) else @key.hash_stored(seed)
 }
 
 inline fn Slots.slot(self, at: Int) -> edit Slot<K, P> {
@@ -301,14 +312,12 @@ inline fn Slots.slot(self, at: Int) -> edit Slot<K, P> {
   slot
 }
 
-// Makes the top bits, which choose a home, depend on all of a hash that a caller may have written.
-inline fn spread(hash: u64) -> u64 { hash *% splitmix.increment }
-
-// Homes are in the same order in a table of any size, so a rebuild goes through memory in order.
+// The multiplier makes the top bits depend on all of a hash that a caller may have written. Homes
+// are in the same order in a table of any size, so growth goes through memory in order.
 inline fn Slots.home(self, hash: u64) -> Int {
-  claim result == home_of(hash, @home_count)
+  claim result == home_of(hash, @multiplier, @home_count)
 
-  Int(hash.mul_high(u64(@home_count)))
+  Int((hash *% @multiplier).mul_high(u64(@home_count)))
 }
 
 // The first slot from `home` up that has no key. It's added if all of them have one.
@@ -339,9 +348,27 @@ fn Slots.add_slot(edit self) {
   @controls.push(empty)
 }
 
+// Gives every key a new home, which has nothing to do with its homes in other tables.
+fn Slots.scatter(edit self) {
+  claim if (old self).is_valid() { @is_valid() and @keeps_keys(old self) }
+
+  @rebuild(@capacity, @next_multiplier())
+  @crowding.start_again()
+}
+
+// It's made from all the keys, so that it's the same on every run, but not in other tables.
+fn Slots.next_multiplier(self) -> u64 {
+  var sum = @multiplier
+  for entry in @slots {
+    if entry is some(slot) { sum +%= splitmix.mix(slot.hash(@seed)) }
+  }
+
+  splitmix.mix(sum) | 1
+}
+
 // Moves each key to its home in a table for `capacity` keys, which has no deleted slots. It works
 // in place, so that growing doesn't need the memory for two tables.
-fn Slots.rebuild(edit self, capacity: Size) {
+fn Slots.rebuild(edit self, capacity: Size, multiplier: u64) {
   spec was_valid = (old self).is_valid()
 
   require capacity >= @size
@@ -349,6 +376,7 @@ fn Slots.rebuild(edit self, capacity: Size) {
 
   old_size = @slots.size
   @capacity = capacity
+  @multiplier = multiplier
   @home_count = capacity + capacity.ceil_div(keys_per_spare_home)
   @room = capacity - @size
 

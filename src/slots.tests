@@ -120,7 +120,7 @@ fn Slots.walked(self) -> List<P> {
   seen
 }
 
-// Its hash puts every key at the last home, whatever the table's size.
+// Its hash puts every key at the last home, whatever the table's size, unless they're scattered.
 data Last { number: Int }
 
 Last is Hashed {
@@ -129,14 +129,48 @@ Last is Hashed {
 
 test "keys that overflow the last home are kept as the table grows and shrinks" {
   var slots = Slots<Last, Int>.new(0)
-  for number in 0..400 { slots.put(Last { number }, number) }
+  for number in 0..400 {
+    slots.crowding = Crowding.new()  // So that they aren't scattered.
+    slots.put(Last { number }, number)
+  }
+
   expect slots.slots.size == slots.home_count + 399
   for number in 20..400 { slots.remove(try slots.position(Last { number })) }
-  slots.shrink_to_fit()
+  slots.rebuild(20, slots.multiplier)
   expect slots.slots.size == slots.home_count + 19
   for number in 0..20 {
     expect slots.payload(try slots.position(Last { number })) == number
   }
+}
+
+test "keys that all have one hash are seldom scattered, and are still found" {
+  var slots = Slots<Last, Int>.new(0), multipliers = Set<u64>()
+  for number in 0..1500 {
+    slots.put(Last { number }, number)
+    multipliers.add(slots.multiplier)
+  }
+
+  expect 2 <= multipliers.size <= 6
+  for number in 750..1500 { slots.remove(try slots.position(Last { number })) }
+  slots.shrink_to_fit()
+  for number in 0..750 {
+    expect slots.payload(try slots.position(Last { number })) == number
+  }
+}
+
+// Scattering a large table takes time and memory that ordinary use shouldn't pay.
+test "keys that are added, turned over, merged or shrunk in the usual way aren't scattered" {
+  var slots = Slots<Int, Int>.new(0), other = Slots<Int, Int>.new(0)
+  slots.reserve(each(0, 10_000))
+  for key in 0..30_000 {
+    slots.put(key, key)
+    if key >= 10_000 { slots.remove(try slots.position(key - 10_000)) }
+  }
+
+  for key in 0..each(0, 2000, 10_000) { other.put(key, key) }
+  for key in other.walked() { slots.put(key, key) }
+  slots.shrink_to_fit()
+  expect slots.multiplier == splitmix.increment
 }
 
 test "a mark stays with its key as the table is rebuilt" {
@@ -235,7 +269,6 @@ test "keys that are picked by their places in other tables' walks are quick to a
   gathering: Gathering,
   kind: KeyKind,
 ) {
-  set_time_limit(120s)
   match kind {
     :int => expect_short_searches(gathering, n => n)
     :text => expect_short_searches<Text>(gathering, n => "tag/{n}")

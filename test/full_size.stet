@@ -84,8 +84,7 @@ fn long_queues() {
   verify(map.value_count == 2 * million and map.space().cells <= 4 * million)
 }
 
-// Two tables of one size give a key the same home, so this would take quadratic time if `entries`
-// went through the slots from first to last.
+// Two tables of one size give a key the same home, so the keys that are merged in could crowd.
 fn merged_indexes() {
   count = 1_200_000
   var merged = MultiMap<Int, Int>.new(), other = MultiMap<Int, Int>.new()

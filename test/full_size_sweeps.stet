@@ -60,8 +60,7 @@ fn items_are_deleted_and_renumbered(threshold: Percent) {
   }
 }
 
-// Two tables of one size give a key the same home, so this would take quadratic time if a sweep
-// went through the slots from first to last.
+// Two tables of one size give a key the same home, so the keys that are merged in could crowd.
 fn entries_are_handed_on(by_key: Bool) {
   count = 1_200_000
   var merged = MultiMap<Int, Int>.new(), other = MultiMap<Int, Int>.new()

@@ -21,6 +21,7 @@ proof fn slot_is_filled<K: TableKey, P: Plain>(
 ) {
   require before.is_valid_from(from), after.differs_only_at(before, at), before.slots[at] is none
   require after.seed == before.seed, after.home_count == before.home_count
+  require after.multiplier == before.multiplier
   require after.slots[at] is some(slot)
     and before.place_of(slot.key) is none
     and after.is_found_at(slot, at, from)
@@ -105,7 +106,7 @@ spec fn Slots.can_place(self, moving: Moving<K, P>, from: Size) -> Bool {
   @is_valid_from(from)
     and moving.is_hashed_by(@seed)
     and @place_of(moving.slot.key) is none
-    and home_of(moving.hash, @home_count) >= from
+    and home_of(moving.hash, @multiplier, @home_count) >= from
 }
 
 spec fn Slots.has_placed(self, before: Slots<K, P>, moving: Moving<K, P>, from: Size) -> Bool {

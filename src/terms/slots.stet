@@ -91,7 +91,7 @@ spec fn Slots.has_distinct_keys(self) -> Bool {
 
 spec fn Slots.is_found_at(self, slot: Slot<K, P>, at: Int, from: Int) -> Bool {
   hash = hash_of(slot.key, @seed)
-  home = home_of(hash, @home_count)
+  home = home_of(hash, @multiplier, @home_count)
   identical(slot.digest, digest_of(slot.key, @seed))
     and @controls.get(at) == tag_of(hash)
     and from <= home <= at
@@ -119,15 +119,15 @@ spec fn digest_of<K: TableKey>(key: K, seed: u64) -> K.Digest {
 spec fn hash_of<K: TableKey>(key: K, seed: u64) -> u64 {
   opaque
 
-  K.hash_of_digest(digest_of(key, seed), seed) else spread(key.hash_stored(seed))
+  K.hash_of_digest(digest_of(key, seed), seed) else key.hash_stored(seed)
 }
 
-spec fn home_of(hash: u64, home_count: Size) -> Int {
+spec fn home_of(hash: u64, multiplier: u64, home_count: Size) -> Int {
   opaque
 
   claim result >= 0
 
-  Int(hash.mul_high(u64(home_count)))
+  Int((hash *% multiplier).mul_high(u64(home_count)))
 }
 
 // It has gained empty slots at its end, if anything.
