@@ -22,6 +22,7 @@
 - No call forces a compaction. A caller lowers the threshold instead.
 - Values are plain data, and needn't be ordered. Keys may own memory, and a visit or a sweep gives them in their own type.
 - No call takes the next key. A sweep of the keys is the way to empty a map entry by entry.
+- A key must equal itself, and equal keys must have equal hashes. That's the caller's job, and no call checks it.
 - A caller's hash is mixed by one multiplication and no more, however poor it is.
 - Extending a key by no values doesn't add the key.
 - A list that shrinks to one value goes back into its slot.

@@ -109,6 +109,40 @@ Apart from waste, a list owns at most twice the cells that it fills, and a bit f
 ## Keys and values
 Values are plain data, such as ids or records of numbers. Keys can be integers, Bool, Char or Text, or tuples, lists, arrays, variants and `data` records of those. A Text key is looked up by a Str, with no copy.
 
+**A key must equal itself, and equal keys must have equal hashes.** The built-in keys keep this rule. For a type of your own it's up to you: the map doesn't check, and if the rule is broken, lookups lose values without warning.
+- **Equal keys with different hashes** usually become separate keys, each with some of the values, and a lookup or a removal finds one of them or none. That's what happens if you write `equals` but let the hash be made from the fields.
+- **A key that doesn't equal itself,** such as one that holds a NaN, becomes a new key at every `append` or `extend`, and no lookup or removal finds it. If a key holds a float, keep NaNs out, and give 0.0 and -0.0 the same hash, since they're equal.
+
+Either way, the values are still counted, and a visit or a sweep still reaches them.
+
+So if you write a key's `equals`, write its hash to match. This key ignores the case of ASCII letters, and the map keeps the spelling that it was given first:
+
+```stet
+import local/multimap { MultiMap }
+import local/multimap/hashing { Hashed }
+
+type Login { name: Text }
+
+Login is Equal {
+  fn equals(self, other: Login) -> Bool { @name.equals_no_case_ascii(other.name) }
+}
+
+// The hash has to ignore all that `equals` does.
+Login is Hashed {
+  fn hash(self, seed: u64) -> u64 { @name.lower_ascii().hash(seed) }
+}
+
+fn main() {
+  var index = MultiMap<Login, u32>.new()
+  index.append(Login { name: "Ann" }, 1)
+  index.append(Login { name: "ANN" }, 2)
+  index.append(Login { name: "Bob" }, 3)
+  Console.print("{index.key_count()} keys")            // 2 keys
+  Console.print("{index.get(Login { name: "ann" })}")  // [1, 2]
+  Console.print("{index.get(Login { name: "BOB" })}")  // [3]
+}
+```
+
 The built-in hash isn't cryptographic, even if you give `new` a `seed`. For another type of key, or for keys that an attacker chooses, supply the hash yourself:
 
 ```stet
@@ -133,7 +167,7 @@ fn main() {
 }
 ```
 
-A poor hash only costs time, but it can cost a lot. Return `@id.hash(seed)` and not the bare id, since some evenly spaced numbers would crowd into a few slots.
+A poor hash that keeps the rule above only costs time, but it can cost a lot. Return `@id.hash(seed)` and not the bare id, since some evenly spaced numbers would crowd into a few slots.
 
 ## Speed
 These are nanoseconds a call on one machine, with a million lone values and a hundred lists of about 10,000, beside a `Map<K, List<u32>>`. To measure yours: `stet build bench/main.stet -o tmp/bench && tmp/bench`.
@@ -173,7 +207,7 @@ These are proved for any sequence of calls on a new map, with any threshold and 
 The proofs stop at these points:
 - **They cover calls that return.** That no call panics or loops forever is only tested.
 - **They were run on sample types of key and value,** including Text and Int keys with integer values. To prove a rule for your own types, put a claim on a function of yours that uses the map.
-- **A key has to match itself and no other key, and always get the same hash,** however poor. That's proved of the integers, Bool, Char and Text, and of one sample each of a tuple, a record, a variant, a list, an array and a key with its own `TableKey` lookup. Nothing checks it for a key whose hash or lookup you write. Keys that ignore case are only tested. A key that holds a NaN doesn't match itself, so `get` never finds its values.
+- **A key has to match itself and no other key, and always get the same hash,** however poor. That's proved of the integers, Bool, Char and Text, and of one sample each of a tuple, a record, a variant, a list, an array and a key with its own `TableKey` lookup. Nothing checks it for a key whose hash or lookup you write. Keys that ignore case are only tested, and so is what happens to keys that break the rule under "Keys and values".
 - **`retain` is proved for a `keep` that has no effects.** That it asks about each value once, oldest first, is only tested.
 - **A sweep calls your function through a one-line wrapper,** in src/questions.stet, and the proofs are about that wrapper's calls. It's only tested that your function gets just those calls, that its answers are passed back, and that one key's values come in a row.
 - **They say nothing of time, or of how much memory is allocated.** It's only tested that `reserve` makes enough room and seldom grows the table, that a sweep copies nothing, and that keys are spread over the table, even if they were gathered from other maps. So is that a compaction, `shrink_to_fit`, `trim` and `clear` free memory, which the tests infer from when the map next allocates.

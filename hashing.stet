@@ -13,8 +13,9 @@ import type_parts { Array }
 
 import ./src/digests { Digested }
 
-// Values that are equal must have equal hashes. A hash may ignore its seed, but the ones here all
-// use theirs, so to hash several such parts, pass each one's hash as the seed of the next.
+// A key must equal itself, and equal keys must have equal hashes, or else lookups lose values. So a
+// type with its own `equals` needs its own `hash`. A hash may ignore its seed, but the ones here
+// all use theirs, so to hash several such parts, pass each one's hash as the seed of the next.
 pub trait Hashed reads { hash(self, seed: u64) -> u64 uses nothing }
 
 // Lets a key be looked up by a borrow of it, so that a Str finds a Text without being copied. Every

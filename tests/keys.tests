@@ -113,3 +113,41 @@ test "a key with its own lookup is still found after the table is rebuilt" {
   expect map.key_count() == 100
   for n in 0..100 { expect map.get("ann{n}") == [n, -n] }
 }
+
+// It breaks the rule for keys, since a NaN doesn't equal itself.
+data Depth { meters: F64 }
+
+Depth is Hashed {
+  fn hash(self, seed: u64) -> u64 { @meters.bits().hash(seed) }
+}
+
+test "a key that doesn't equal itself is never found, but can be visited and swept" {
+  (unknown, known) = (Depth { meters: 0.0 / 0.0 }, Depth { meters: 1.5 })
+  count = each(3, 300)
+  var map = MultiMap<Depth, Int>.new()
+  map.extend(known, [7, 8])
+  for n in 0..count { map.append(unknown, n) }
+  expect map.key_count() == 1 + count and map.entries().count() == 1 + count
+  expect not map.has(unknown) and map.get(unknown).is_empty() and map.remove_key(unknown) == 0
+  expect map.sweep_keys((key, _) => not key.meters.is_nan()).values == count
+  expect map.key_count() == 1 and map.get(known) == [7, 8]
+}
+
+// It breaks the rule too, since equal handles can have different hashes.
+type Handle { name: Text }
+
+Handle is Equal {
+  fn equals(self, other: Handle) -> Bool { @name.equals_no_case_ascii(other.name) }
+}
+
+Handle is Hashed {
+  fn hash(self, seed: u64) -> u64 { @name.hash(seed) }
+}
+
+test "equal keys with different hashes can be kept apart, but a visit gives all their values" {
+  var map = MultiMap<Handle, Int>.new()
+  map.append(Handle { name: "Ann" }, 1)
+  map.append(Handle { name: "ANN" }, 2)
+  expect map.get(Handle { name: "Ann" }) == [1] and not map.has(Handle { name: "ann" })
+  expect map.entries().map(entry => "{entry.values}").sorted() == ["[1]", "[2]"]
+}
