@@ -1,7 +1,8 @@
 // Checks when the package asks the heap for memory. A test can't see memory being freed, but it can
 // see that the map has to ask for it again.
-import multimap { MultiMap }
+import multimap { MultiMap, Percent }
 import sim
+import multimap/hashing { TableKey }
 
 const value_bytes = 8
 const long_list: List<Int> = List.filled(10_000, 7)
@@ -143,4 +144,63 @@ test "a trim leaves nothing for shrink_to_fit to give back" {
 
 fn bytes_to_grow_lists(edit map: MultiMap<Int, Int>) -> Int {
   sim.bytes_allocated(() => for key in 0..map.key_count() { map.append(key, key) })
+}
+
+// A map to trim or shrink. Its first keys have lists, and then some of its keys and values go.
+data Shape {
+  key_count: Int where 0 <= it <= 3000,
+  list_count: Int where 0 <= it <= 200,
+  list_size: Int where 2 <= it <= 400,
+  kept_keys_percent: Percent,
+  kept_values: Int where 1 <= it <= 400,
+  reserved: Int where 0 <= it <= 10_000,
+  threshold: Percent,
+}
+
+// Slots are larger in a test than in an optimized build. Room for 8,000 keys takes about 10,256.
+fn bytes_per_slot<K: TableKey>() -> Int {
+  var map = MultiMap<K, Int>.new()
+  sim.bytes_allocated(() => map.reserve(8000)) / 10_256
+}
+
+// It counts all that's allocated, so the limit holds even if freed memory stays with the process.
+fn expect_readme_limit<K: TableKey>(shape: Shape, key_of: fn(Int) -> K) {
+  slot_bytes = bytes_per_slot<K>()
+  var map = MultiMap<K, Int>.new(max_waste_percent: 100)
+  map.reserve(shape.reserved)
+  for n in 0..shape.key_count {
+    size = if n < shape.list_count { shape.list_size } else { 1 }
+    map.extend(key_of(n).lookup(), List.filled_by(size, at => at))
+  }
+
+  records = if shape.list_size > 170 { min(shape.list_count, shape.key_count) } else { 0 }
+  map.sweep_values((_, value) => if value < shape.kept_values { value } else { none })
+  map.set_max_waste_percent(shape.threshold)
+  for trims in [each(true, false), true] {
+    var asked = 0
+    map.sweep_keys((_, _) => {
+      asked += 1
+      100 * asked <= shape.kept_keys_percent * shape.key_count
+    })
+
+    for_table = map.key_count() * (9 * slot_bytes + 80) / 4
+    before = map.space()
+    for_lists = before.cells * (value_bytes + 1) + 24 * records
+    bytes = sim.bytes_allocated(() => if trims { map.trim() } else { map.shrink_to_fit() })
+
+    // A compaction may copy the array too, but then the second copy fits in what the first freed.
+    reused = if map.space().compactions > before.compactions { map.space().cells } else { 0 }
+    expect bytes - reused * value_bytes <= for_table + for_lists + 100 * slot_bytes
+  }
+}
+
+test "a trim or a shrink needs no more memory than the README says" (
+  shape: Shape,
+  has_texts: Bool,
+) {
+  if has_texts {
+    expect_readme_limit<Text>(shape, n => "tag/{n}")
+  } else {
+    expect_readme_limit(shape, n => n)
+  }
 }
