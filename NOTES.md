@@ -1,7 +1,7 @@
 # Notes
 
 ## Open questions
-- **Should a trim compact even when the waste isn't past the threshold?** Taken as no, since rule 4 forbids it and the ticket doesn't name that rule. The room that the lists give up becomes waste, so a trim gets that memory back only if the waste is then past the threshold, as it is in all of the ticket's cases that have a list. To get all of it back, set the threshold to 0 first. The alternative is to make a trim an exception to rule 4.
+None.
 
 ## Rules that must always hold
 1. I get back exactly the values that I added to a key and haven't removed, as one slice, in the order that I added them. A value that I replace in a sweep gives its position to its replacement.
@@ -31,7 +31,7 @@
 - When `reserve` grows the table, it also leaves room for about half as many keys as the map already has.
 - The same calls with the same seed give the same order of keys on every run, even if the map has had to rearrange crowded keys. A map that was cleared orders its keys as a new one does.
 - `shrink_to_fit` never compacts: it leaves the shared array's waste to the threshold.
-- A trim turns the lists' spare room into waste, compacts once if the waste is then past the threshold, and frees all that `shrink_to_fit` does. It takes time in proportion to the table's size plus the shared array's.
+- A trim turns the lists' spare room into waste, compacts once if the waste is then past the threshold and otherwise not at all, and frees all that `shrink_to_fit` does. It takes time in proportion to the table's size plus the shared array's.
 - A trim's report counts just the spare room that the lists gave up, whether or not it compacts. Waste that was already there isn't counted.
 - A trimmed list that grows gets spare room again, as any list does.
 - The order of `entries` can change when a key is added, or at `reserve`, `shrink_to_fit` or a trim. A sweep leaves the remaining keys in their order.

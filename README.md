@@ -92,7 +92,19 @@ fn main() {
 
 It returns how many cells of spare room the lists gave up, which you may ignore. Those cells become waste, and **a trim only compacts if the waste is then past the threshold,** like any other call. Otherwise they stay in the shared array, so set the threshold to 0 first if you want them all back.
 
-It also frees all that `shrink_to_fit` does, and like that, it may change the order of `entries`. It copies the shared array to a smaller allocation, and briefly holds both. Its time is in proportion to the table's size plus the shared array's: about 20 ms for 200,000 lists of six values.
+It also frees all that `shrink_to_fit` does, and like that, it may change the order of `entries`. Its time is in proportion to the table's size plus the shared array's: about 20 ms for 200,000 lists of six values.
+
+**A trim or `shrink_to_fit` needs extra memory while it runs, even if it frees little or nothing.** It sets the keys aside to rebuild the hash table, and then copies both the table and the shared array, holding the old and the new at once. So plan for the map's memory to about double. On top of what the map already holds, the most that it can need is the sum of:
+- **For the hash table,** 2¼ slots and 20 bytes for each key, and 100 slots more. With u32 values, a slot is 17 bytes for an Int key and 65 for a Text. In general it's about the size of a key and a value, plus up to 17 bytes, where a Text counts as 56. Slots are larger in a test than in an optimized build.
+- **For the shared array,** the size of a value and one byte for each of `space().cells`, and 24 bytes for each list that has owned more than 255 cells.
+
+| Map | Peak before | Most extra | Measured extra |
+|-|-:|-:|-:|
+| A million Int keys, each with one u32 | 27 MB | 59 MB | 25 MB |
+| A million Text keys, each with one u32 | 117 MB | 167 MB | 86 MB |
+| 100,000 lists of twelve 256-byte values, in 1.6 million cells | 450 MB | 475 MB | 406 MB |
+
+The limit is higher than the usual need because it allows for freed memory that stays with the process. It doesn't cover a hash so poor that many keys share it, or what your own hash allocates.
 
 **Appending to a trimmed map** works, but costs more at first:
 - **A list's first append usually moves the whole list,** since there's no room after it. That leaves a gap, and gives the list spare room of half its size, so its next appends are as cheap as ever. Appending once to each of those 200,000 lists takes about 32 ms, against 8 ms if they weren't trimmed.
@@ -210,11 +222,11 @@ The proofs stop at these points:
 - **A key has to match itself and no other key, and always get the same hash,** however poor. That's proved of the integers, Bool, Char and Text, and of one sample each of a tuple, a record, a variant, a list, an array and a key with its own `TableKey` lookup. Nothing checks it for a key whose hash or lookup you write. Keys that ignore case are only tested, and so is what happens to keys that break the rule under "Keys and values".
 - **`retain` is proved for a `keep` that has no effects.** That it asks about each value once, oldest first, is only tested.
 - **A sweep calls your function through a one-line wrapper,** in src/questions.stet, and the proofs are about that wrapper's calls. It's only tested that your function gets just those calls, that its answers are passed back, and that one key's values come in a row.
-- **They say nothing of time, or of how much memory is allocated.** It's only tested that `reserve` makes enough room and seldom grows the table, that a sweep copies nothing, and that keys are spread over the table, even if they were gathered from other maps. So is that a compaction, `shrink_to_fit`, `trim` and `clear` free memory, which the tests infer from when the map next allocates.
+- **They say nothing of time, or of how much memory is allocated.** It's only tested that `reserve` makes enough room and seldom grows the table, that a sweep copies nothing, and that keys are spread over the table, even if they were gathered from other maps. So is the limit on a trim's extra memory, and that a compaction, `shrink_to_fit`, `trim` and `clear` free memory, which the tests infer from when the map next allocates.
 - **`is_empty` is only tested,** and so are the promises that `entries` keeps its order.
 
 The claims are in multimap.stet, and `stet prove --list-claims` lists them. They're about a map that `is_valid()`, which a new one is and every call keeps. Their terms are defined in src/terms/, and their lemmas are in src/proofs/. proved.stet has the proofs about the built-in keys.
 
-The tests check the same rules on real runs. Generated and long random sequences of every call are compared with a plain list of pairs after each one, on up to 48 keys, and with lists on both sides of 255 cells. Text, integer, compound and callers' own keys are compared with a Map of Lists. Keys are picked at generated places in other tables' visits, and their searches have to stay short. Last, the scripts in test/ run the built package on a million keys, and put time limits on the sweeps, trims and gathering that could be quadratic.
+The tests check the same rules on real runs. Generated and long random sequences of every call are compared with a plain list of pairs after each one, on up to 48 keys, and with lists on both sides of 255 cells. Text, integer, compound and callers' own keys are compared with a Map of Lists. Keys are picked at generated places in other tables' visits, and their searches have to stay short. Last, the scripts in test/ run the built package on a million keys, and put time limits on the sweeps, trims and gathering that could be quadratic. One measures a trim's peak memory.
 
 Indexes and arithmetic that the compiler can't prove safe are checked at run time. A record's id has 32 bits, so a map panics if more than 2^32 of its lists need a record at once. Those are the lists that have owned more than 255 cells, or have started past the array's first 2^32.

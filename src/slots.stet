@@ -380,17 +380,24 @@ fn Slots.rebuild(edit self, capacity: Size, multiplier: u64) {
   @home_count = capacity + capacity.ceil_div(keys_per_spare_home)
   @room = capacity - @size
 
-  // The allocations allow for some overflow, or else the first extra slot would double them.
-  allocated = @home_count + min(@home_count / 4, 256)
-  @slots.reserve_exact(allocated - old_size)
-  @controls.reserve_exact(allocated + lane_count - @controls.size)
+  var waiting = List<Moving<K, P>>()
+  if capacity == @size {
+    // A shrink needs no more slots, but nearly every key waits. The README's limit on its memory
+    // counts on this one allocation.
+    waiting.reserve_exact(@size)
+  } else {
+    // The allocations allow for some overflow, or else the first extra slot would double them.
+    allocated = @home_count + min(@home_count / 4, 256)
+    @slots.reserve_exact(allocated - old_size)
+    @controls.reserve_exact(allocated + lane_count - @controls.size)
+  }
+
   for _ in old_size..@home_count { @slots.push(none) }  // `grow_to` would make a second list.
   @controls.grow_to(@home_count + lane_count, empty)
 
   proof if was_valid { slots_are_added(old self, self) }
 
   // It goes from the top down. A key has to wait if its new home hasn't been cleared yet.
-  var waiting = List<Moving<K, P>>()
   marked = replace(edit @marked, SparseSet.new())
   for block in reverse 0..old_size.ceil_div(64) {
     spec unmoved = min(block * 64, old_size)
