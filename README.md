@@ -101,7 +101,7 @@ It also frees all that `shrink_to_fit` does, and like that, it may change the or
 | Map | Peak before | Most extra | Measured extra |
 |-|-:|-:|-:|
 | A million Int keys, each with one u32 | 27 MB | 59 MB | 25 MB |
-| A million Text keys, each with one u32 | 117 MB | 167 MB | 86 MB |
+| A million Text keys, each with one u32 | 117 MB | 167 MB | 80 MB |
 | 100,000 lists of twelve 256-byte values, in 1.6 million cells | 450 MB | 475 MB | 406 MB |
 
 The limit is higher than the usual need because it allows for freed memory that stays with the process. It doesn't cover a hash so poor that many keys share it, or what your own hash allocates.
@@ -227,6 +227,6 @@ The proofs stop at these points:
 
 The claims are in multimap.stet, and `stet prove --list-claims` lists them. They're about a map that `is_valid()`, which a new one is and every call keeps. Their terms are defined in src/terms/, and their lemmas are in src/proofs/. proved.stet has the proofs about the built-in keys.
 
-The tests check the same rules on real runs. Generated and long random sequences of every call are compared with a plain list of pairs after each one, on up to 48 keys, and with lists on both sides of 255 cells. Text, integer, compound and callers' own keys are compared with a Map of Lists. Keys are picked at generated places in other tables' visits, and their searches have to stay short. Last, the scripts in test/ run the built package on a million keys, and put time limits on the sweeps, trims and gathering that could be quadratic. One measures a trim's peak memory.
+The tests check the same rules on real runs. Generated and long random sequences of every call are compared with a plain list of pairs after each one, on up to 48 keys, and with lists on both sides of 255 cells. Text, integer, compound and callers' own keys are compared with a Map of Lists. Keys are picked at generated places in other tables' visits, and their searches have to stay short. Last, the scripts in test/ run the built package on a million keys, and put time limits on the sweeps, trims and gathering that could be quadratic. test/optimized.sh builds and runs the checks of gathering and of a trim's peak memory, which are in bench/.
 
 Indexes and arithmetic that the compiler can't prove safe are checked at run time. A record's id has 32 bits, so a map panics if more than 2^32 of its lists need a record at once. Those are the lists that have owned more than 255 cells, or have started past the array's first 2^32.

@@ -1,5 +1,5 @@
 // Trims a million Text keys, and panics if the process's peak memory rises by more than the
-// README's limit. It's a script of its own, so that the peak is this map's.
+// README's limit. It's a program of its own, so that the peak is this map's.
 import multimap { MultiMap }
 import unix { Process }
 
