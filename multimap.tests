@@ -52,6 +52,28 @@ test "removing what isn't there changes nothing" {
   expect index.get("red") == values and index.value_count == values.size
 }
 
+test "values are removed by `==`, so a NaN can only be removed by its position" {
+  var index = MultiMap<Text, F64>.new()
+  index.extend("k", [1.5, 0.0 / 0.0, -0.0])
+  expect not index.remove("k", 0.0 / 0.0) and index.remove("k", 0.0)
+  expect index.remove_at("k", 1) is some(removed) and removed.is_nan()
+  expect index.get("k") == [1.5]
+}
+
+test "a map and its copy change apart" {
+  var original = MultiMap<Text, Int>.new()
+  original.extend("bird", [7, 3, 9])
+  original.append("otter", 4)
+  var copied = copy original
+  copied.append("bird", 5)
+  copied.remove_key("otter")
+  original.remove("bird", 3)
+  expect original.key_count() == 2
+    and original.get("bird") == [7, 9]
+    and original.get("otter") == [4]
+  expect copied.key_count() == 1 and copied.get("bird") == [7, 3, 9, 5]
+}
+
 type Removal = by_value | by_index | by_key | by_test
 
 test "a key disappears with its last value" {

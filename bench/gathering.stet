@@ -45,6 +45,14 @@ fn first_tenths<K: TableKey>(batch_count: Int, size: Int, key_of: fn(Int) -> K) 
   read_every_key(index, batch_count * size / 10)
 }
 
+// The first index rearranges its keys, and the second takes half of them in that new order.
+fn gathered_twice() {
+  var first = MultiMap<Int, u32>.new(), second = MultiMap<Int, u32>.new()
+  for number in 0..20_000 { add_places(edit first, batch(number, 100, n => n), 0, 10) }
+  add_places(edit second, first, 0, 100_000)
+  read_every_key(second, 100_000)
+}
+
 // With room to spare, the keys may only crowd once the table is trimmed.
 fn last_tenths_with_a_seed(reserved: Size) {
   var index = MultiMap<Int, u32>.new(seed: 7), other = MultiMap<Int, u32>.new(seed: 7)
@@ -89,6 +97,7 @@ fn main() {
   timed("reserved", 2s, () => last_tenths_with_a_seed(reserved: 200_000))
   timed("trimmed", 2s, () => last_tenths_with_a_seed(reserved: 4_000_000))
   timed("swept", 2s, () => read_every_key(kept_by_sweeps(), 200_000))
+  timed("gathered twice", 2s, gathered_twice)
   timed("batches of 1,000", 3s, () => first_tenths(5000, 1000, n => n))
   timed("a million keys", 5s, () => first_tenths(100_000, 100, n => n))
   the_order_is_repeatable_and_outlasts_a_sweep()

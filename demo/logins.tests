@@ -22,3 +22,12 @@ test "they're still one key as the table grows, and as part of a compound key" {
   expect index.entries().all(entry => entry.key.0.name.starts_with("Ann"))
   for n in 0..300 { expect index.get((Login { name: "ann{n}" }, n)) == [n, -n] }
 }
+
+test "a login that was removed takes its next spelling" {
+  var index = MultiMap<Login, Int>.new()
+  index.append(Login { name: "Ann" }, 1)
+  index.append(Login { name: "ANN" }, 2)
+  expect index.remove_key(Login { name: "ann" }) == 2
+  index.append(Login { name: "aNN" }, 3)
+  expect index.entries().map(entry => "{entry.key.name} {entry.values}") == ["aNN [3]"]
+}

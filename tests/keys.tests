@@ -1,5 +1,5 @@
 // Compares the package with a Map of Lists, for each way that a slot can hold a key.
-import multimap { MultiMap }
+import multimap { MultiMap, Space }
 import random
 import multimap/hashing { Hashed, TableKey }
 
@@ -131,6 +131,14 @@ test "a key that doesn't equal itself is never found, but can be visited and swe
   expect not map.has(unknown) and map.get(unknown).is_empty() and map.remove_key(unknown) == 0
   expect map.sweep_keys((key, _) => not key.meters.is_nan()).values == count
   expect map.key_count() == 1 and map.get(known) == [7, 8]
+}
+
+test "the lists of keys that can't be found are still trimmed and compacted" {
+  var map = MultiMap<Depth, Int>.new(max_waste_percent: 0)
+  map.extend(Depth { meters: 0.0 / 0.0 }, [1, 2])
+  map.extend(Depth { meters: 0.0 / 0.0 }, [3, 4])
+  expect map.trim() == 2 and map.space() == Space { cells: 4, wasted: 0, compactions: 1 }
+  expect map.entries().map(entry => "{entry.values}").sorted() == ["[1, 2]", "[3, 4]"]
 }
 
 // It breaks the rule too, since equal handles can have different hashes.

@@ -96,3 +96,31 @@ test "after a trim that didn't compact, a list grows back into the room that it 
   expect map.get(1) == [1, 8, 9, 7] and map.get(2) == [2, 8, 9]
   expect map.space() == Space { cells: 16, wasted: 3, compactions: 0 }
 }
+
+test "the waste that a trim leaves goes when the threshold is lowered" {
+  var map = MultiMap<Int, Int>.new()
+  for key in 0..4 { map.extend(key, [key, 8, 9]) }
+  expect map.trim() == 4 and map.space() == Space { cells: 16, wasted: 4, compactions: 0 }
+  map.set_max_waste_percent(0)
+  expect map.space() == Space { cells: 12, wasted: 0, compactions: 1 }
+  for key in 0..4 { expect map.get(key) == [key, 8, 9] }
+}
+
+test "a trim takes the room after a queue, and doesn't count the gap before it" {
+  var map = MultiMap<Text, Int>.new(max_waste_percent: 100)
+  map.extend("queue", [1, 2, 3, 4, 5, 6, 7, 8, 9, 10])
+  for oldest in 1..=3 { expect map.remove_at("queue", 0) == oldest }
+  expect map.space() == Space { cells: 15, wasted: 3, compactions: 0 }
+  expect map.trim() == 5 and map.space() == Space { cells: 15, wasted: 8, compactions: 0 }
+  expect map.get("queue") == [4, 5, 6, 7, 8, 9, 10]
+}
+
+test "a trim of an emptied map leaves its cells for the next list" {
+  var map = MultiMap<Text, Int>.new(max_waste_percent: 100)
+  map.extend("a", [1, 2, 3])
+  map.remove_key("a")
+  expect map.trim() == 0 and map.is_empty()
+  expect map.space() == Space { cells: 4, wasted: 4, compactions: 0 }
+  map.extend("b", [5, 6])
+  expect map.get("b") == [5, 6] and map.space() == Space { cells: 4, wasted: 1, compactions: 0 }
+}
