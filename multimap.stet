@@ -446,7 +446,7 @@ pub fn MultiMap.trim(edit self) -> ignorable Size {
   claim if was_valid { result == (old self).cells_in_lists() - @cells_in_lists() }
   claim if was_valid { @has_compacted_as_due(old self) }
 
-  given_up = @fit_runs()
+  given_up = @trim_runs()
   @compact_if_due()
   @shrink_to_fit()
   given_up
@@ -589,9 +589,9 @@ fn MultiMap.settle(edit self, at: Int, run: Run, before: ProofOnly<MultiMap<K, V
       @runs.close(run)
     }
     else => {
-      var trimmed = run
-      @runs.trim(edit trimmed)
-      @slots.payload(at) = :run(trimmed)
+      var kept = run
+      @runs.keep_half_full(edit kept)
+      @slots.payload(at) = :run(kept)
     }
   }
 
@@ -660,12 +660,12 @@ fn MultiMap.follow(edit self, moves: Moves) {
 }
 
 // Returns how many cells the runs gave up. It may leave a compaction due.
-fn MultiMap.fit_runs(edit self) -> Size {
+fn MultiMap.trim_runs(edit self) -> Size {
   spec was_sound = (old self).is_sound()
 
   claim if was_sound { @has_given_up(old self, result) }
   claim every key: K {
-    if was_sound { @is_full(key) }
+    if was_sound { @is_trimmed(key) }
   }
 
   var sweep = @slots.marked.sweep(), given_up = 0
@@ -673,13 +673,13 @@ fn MultiMap.fit_runs(edit self) -> Size {
     invariant sweep.is_of(@slots.marked)
     invariant if was_sound { @has_given_up(old self, given_up) }
     invariant every key: K {
-      if was_sound { @is_full(key) or @is_ahead(sweep, key) }
+      if was_sound { @is_trimmed(key) or @is_ahead(sweep, key) }
     }
 
     spec before = self
     at = @slots.marked.next(edit sweep) else return given_up
     if @slots.is_filled(at) and edit @slots.payload(at) is :run(run) {
-      given_up += @runs.fit(edit run)
+      given_up += @runs.trim(edit run)
       proof if was_sound and before.slots.key_at(at) is some(key) {
         slots.payload_is_changed(before.slots, @slots, at)
         one_list_is_changed(before, self, key)

@@ -24,8 +24,8 @@ fn Extent.end(self) -> Size { @start + @capacity }
 pub type Runs<V: Plain> {
   cells: List<V> = [],
   owned: RangeSet = RangeSet.new(),
-  reserved: Size = 0,  // The sum of the runs' capacities.
-  last_end: Size = 0,  // Where the last run ends.
+  owned_count: Size = 0,  // The sum of the runs' capacities.
+  last_end: Size = 0,     // Where the last run ends.
   records: List<Extent> = [],
   free_ids: List<u32> = [],
   pub readonly max_waste_percent: Percent,
@@ -50,7 +50,7 @@ pub fn Runs.new(max_waste_percent: Percent) -> Runs<V> {
 pub fn Runs.set_max_waste_percent(edit self, percent: Percent) { @max_waste_percent = percent }
 
 pub fn Runs.cell_count(self) -> Size { @cells.size }
-pub fn Runs.wasted(self) -> Size { @cells.size - @reserved }
+pub fn Runs.wasted(self) -> Size { @cells.size - @owned_count }
 
 pub inline fn Runs.values(self, run: Run) -> [V] {
   from self
@@ -125,7 +125,7 @@ pub fn Runs.extend(edit self, edit run: Run, values: [V]) {
 }
 
 // Removes a value by moving the shorter side of the run over it, so either end takes constant time.
-// Follow it with `trim` or `close`.
+// Follow it with `keep_half_full` or `close`.
 pub fn Runs.remove_at(edit self, edit run: Run, index: Int) {
   spec was_held = (old self).is_valid() and (old self).holds(old run)
 
@@ -150,7 +150,7 @@ pub fn Runs.remove_at(edit self, edit run: Run, index: Int) {
   @update(edit run, extent)
 }
 
-// Returns how many values it removed. Follow it with `trim` or `close`.
+// Returns how many values it removed. Follow it with `keep_half_full` or `close`.
 pub fn Runs.retain(edit self, edit run: Run, keep: fn(V) -> Bool) -> Size {
   spec was_held = (old self).is_valid() and (old self).holds(old run)
   spec all = (old self).list(old run)
@@ -184,7 +184,7 @@ inline fn move_to_front<V: Plain>(edit values: [V], keep: fn(V) -> Bool) -> Size
 }
 
 // Puts each value's answer in its place, and returns how many it removed because they had none.
-// Follow it with `trim` or `close`.
+// Follow it with `keep_half_full` or `close`.
 pub inline fn Runs.rewrite<V: Plain, K: Owned + Copy>(
   edit self,
   edit run: Run,
@@ -196,7 +196,7 @@ pub inline fn Runs.rewrite<V: Plain, K: Owned + Copy>(
 
   claim if was_held { @replaces(old self, old run, run) and @holds(run) }
   claim if was_held { result == all.size - @list(run).size }
-  claim @reserved == old @reserved and @cells.size == old @cells.size
+  claim @owned_count == old @owned_count and @cells.size == old @cells.size
   claim @place(run).capacity == (old self).place(old run).capacity
   claim are_about(answers<K, V>(), key) except [answer]
   claim if was_held { turn_into(answers<K, V>(), all, @list(run)) } except [answer]
@@ -208,7 +208,7 @@ pub inline fn Runs.rewrite<V: Plain, K: Owned + Copy>(
 }
 
 // Gives up some of a run's spare room, if it's less than half full. An empty run is closed instead.
-pub fn Runs.trim(edit self, edit run: Run) {
+pub fn Runs.keep_half_full(edit self, edit run: Run) {
   require not @values(run).is_empty()
   claim if (old self).is_valid() and (old self).holds(old run) {
     @replaces(old self, old run, run)
@@ -219,27 +219,27 @@ pub fn Runs.trim(edit self, edit run: Run) {
 
   extent = @extent(run)
   if extent.capacity <= 2 * extent.size { return }
-  trimmed = Extent { ..extent, capacity: capacity_for(extent.size) }
-  @abandon(trimmed.end(), extent.end())
-  @update(edit run, trimmed)
+  smaller = Extent { ..extent, capacity: capacity_for(extent.size) }
+  @abandon(smaller.end(), extent.end())
+  @update(edit run, smaller)
 }
 
 // Gives up all of a run's spare room, and returns how many cells that was. It also frees a record
 // that the run no longer needs, or else `shrink_to_fit` would keep room for it.
-pub fn Runs.fit(edit self, edit run: Run) -> Size {
+pub fn Runs.trim(edit self, edit run: Run) -> Size {
   spec was_held = (old self).is_valid() and (old self).holds(old run)
 
   require not @values(run).is_empty()
   claim if was_held { @replaces(old self, old run, run) and @holds(run) }
   claim if was_held { identical(@list(run), (old self).list(old run)) }
   claim @place(run).capacity == @place(run).size == (old self).place(old run).size
-  claim @reserved == old @reserved - result and @cells.size == old @cells.size
+  claim @owned_count == old @owned_count - result and @cells.size == old @cells.size
 
   extent = @extent(run)
-  fitted = Extent { ..extent, capacity: extent.size }
-  if fitted.end() < extent.end() { @abandon(fitted.end(), extent.end()) }
+  trimmed = Extent { ..extent, capacity: extent.size }
+  if trimmed.end() < extent.end() { @abandon(trimmed.end(), extent.end()) }
   if run is :recorded(id) { @free_ids.push(id) }
-  run = @run_for(fitted)
+  run = @run_for(trimmed)
   extent.capacity - extent.size
 }
 
@@ -260,7 +260,7 @@ pub type Moves { ranks: Ranks, owned: ProofOnly<RangeSet> }
 // free by copying the runs to a smaller array.
 pub inline fn Runs.compact_if_due(edit self, may_copy: Bool = true) -> Moves? {
   // At or under the threshold, nothing changes.
-  claim if 100 * old @reserved >= (100 - old @max_waste_percent) * old @cells.size {
+  claim if 100 * old @owned_count >= (100 - old @max_waste_percent) * old @cells.size {
     result is none and identical(self, old self)
   } else {
     result is not none and @compactions == old @compactions + 1
@@ -430,7 +430,7 @@ inline fn Runs.own(edit self, start: Size, end: Size, filler: V) {
   @cells.grow_to(end, filler)
   @owned.grow_to(end)
   @owned.add(start, end)
-  @reserved += end - start
+  @owned_count += end - start
   @last_end = max(@last_end, end)
   proof if were_free {
     bits.rank_with_range(old @owned, @owned, start, end, @cells.size)
@@ -448,7 +448,7 @@ inline fn Runs.abandon(edit self, start: Size, end: Size) {
   }
 
   @owned.remove(start, end)
-  @reserved -= end - start
+  @owned_count -= end - start
   if end == @last_end { @last_end = @owned.end(limit: start) }
   proof if were_owned {
     bits.rank_with_range(@owned, old @owned, start, end, @cells.size)

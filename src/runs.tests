@@ -58,15 +58,15 @@ test "a run gives up room only when it's less than half full" {
   var runs = Runs<Int>.new(max_waste_percent: 100), run = runs.open(1, [2, 3, 4, 5, 6, 7, 8])
   for (size, capacity) in [(7, 12), (6, 12), (5, 7)] {
     runs.remove_at(edit run, size)
-    runs.trim(edit run)
+    runs.keep_half_full(edit run)
     expect runs.extent(run).capacity == capacity
   }
 }
 
-test "a run that's fitted gives up all of its room, and any record that it no longer needs" {
+test "a run that's trimmed gives up all of its room, and any record that it no longer needs" {
   size = each(2, 170, 171, 255, 256)
   var runs = Runs<Int>.new(max_waste_percent: 100), run = runs.open(7, List.filled(size - 1, 7))
-  expect runs.fit(edit run) == size / 2 and runs.fit(edit run) == 0
+  expect runs.trim(edit run) == size / 2 and runs.trim(edit run) == 0
   expect runs.extent(run) == Extent { start: 0, size, capacity: size } and runs.wasted() == size / 2
   expect runs.records.size - runs.free_ids.size == Int(size > 255)
 }
@@ -79,7 +79,7 @@ type Step =
   | extend(Pick, Pick)
   | remove_at(Pick, Pick)
   | keep_even(Pick)
-  | fit(Pick)
+  | trim(Pick)
   | close(Pick)
 
 test "runs never share a cell, and every other cell counts as waste" (
@@ -123,22 +123,22 @@ fn apply(edit runs: Runs<Int>, step: Step, edit open: List<Run>) {
     :remove_at(pick, index) => {
       edit run = open[pick % open.size]
       if index < runs.values(run).size { runs.remove_at(edit run, index) }
-      trim_or_close(edit runs, edit open, pick % open.size)
+      keep_half_full_or_close(edit runs, edit open, pick % open.size)
     }
     :keep_even(pick) => {
       _ = runs.retain(edit open[pick % open.size], value => value % 2 == 0)
-      trim_or_close(edit runs, edit open, pick % open.size)
+      keep_half_full_or_close(edit runs, edit open, pick % open.size)
     }
-    :fit(pick) => _ = runs.fit(edit open[pick % open.size])
+    :trim(pick) => _ = runs.trim(edit open[pick % open.size])
     :close(pick) => runs.close(open.remove(pick % open.size))
   }
 }
 
-fn trim_or_close(edit runs: Runs<Int>, edit open: List<Run>, at: Int) {
+fn keep_half_full_or_close(edit runs: Runs<Int>, edit open: List<Run>, at: Int) {
   if runs.values(open[at]).is_empty() {
     runs.close(open.remove(at))
   } else {
-    runs.trim(edit open[at])
+    runs.keep_half_full(edit open[at])
   }
 }
 

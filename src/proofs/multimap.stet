@@ -133,7 +133,7 @@ proof fn one_list_is_changed<K: TableKey, V: Plain>(
   }
 }
 
-spec fn MultiMap.is_full(self, key: K) -> Bool { @capacity_of(key) == @cells_of(key).size }
+spec fn MultiMap.is_trimmed(self, key: K) -> Bool { @capacity_of(key) == @cells_of(key).size }
 
 // The lists have given up this many cells, and nothing else has happened.
 spec fn MultiMap.has_given_up(self, before: MultiMap<K, V>, cells: Int) -> Bool {

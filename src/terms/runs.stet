@@ -15,10 +15,10 @@ pub spec fn Extent.is_apart_from(self, other: Extent) -> Bool {
 pub spec fn Runs.is_valid(self) -> Bool { @counts_cells() and @lists_free_ids() }
 pub spec fn Runs.owns(self, cell: Int) -> Bool { @owned.has(cell) }
 
-// `reserved` and `last_end` agree with the bits.
+// `owned_count` and `last_end` agree with the bits.
 spec fn Runs.counts_cells(self) -> Bool {
   @last_end <= @cells.size <= @owned.limit()
-    and @reserved == @owned.rank(@cells.size)
+    and @owned_count == @owned.rank(@cells.size)
     and (@last_end == 0 or @owns(@last_end - 1))
     and every cell: Int { not @owns(cell) or 0 <= cell < @last_end }
 }
@@ -71,7 +71,7 @@ pub spec fn Runs.has_room(self, run: Run, more: Int) -> Bool {
   every cell in extent.limit()..extent.start + extent.size + more { not @owns(cell) }
 }
 
-pub spec fn Runs.waste(self) -> Int { @cells.size - @reserved }
+pub spec fn Runs.waste(self) -> Int { @cells.size - @owned_count }
 
 pub spec fn Runs.adds_no_waste(self, before: Runs<V>) -> Bool {
   @waste() <= before.waste() and @cells.size >= before.cells.size
@@ -123,8 +123,8 @@ pub spec fn Moves.moved(self, extent: Extent) -> Extent {
 pub spec fn Runs.is_compacted_from(self, before: Runs<V>, moves: Moves) -> Bool {
   @is_valid()
     and identical(moves.owned, before.owned)
-    and @cells.size == before.reserved
-    and @reserved == before.reserved
+    and @cells.size == before.owned_count
+    and @owned_count == before.owned_count
     and (every cell in 0..@cells.size { @owns(cell) })
     and have_slid(before.cells, @cells, before.owned, before.last_end)
 }
