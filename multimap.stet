@@ -7,7 +7,7 @@
 pub module
 
 import ./hashing { TableKey }
-import ./src/bits { Sweep }
+import ./src/bits { Cursor }
 import ./src/questions {
   Answer, answers, answers_about, are_about, ask_about_key, ask_about_value, turn_into,
 }
@@ -636,25 +636,25 @@ fn MultiMap.follow(edit self, moves: Moves) {
     if can_follow and (old self).knows_run(key) { @knows_run(key) }
   }
 
-  var sweep = @slots.marked.sweep()
+  var cursor = @slots.marked.cursor()
   loop {
-    invariant sweep.is_of(@slots.marked)
+    invariant cursor.is_of(@slots.marked)
     invariant if can_follow { @keeps_all_but_places(old self) }
     invariant every key: K {
       if can_follow and @run_of(key) is some(run) and (old self).run_of(key) is some(was) {
         cells = (old @runs).place(was)
         runs.record_id(run) == runs.record_id(was)
-          and @runs.place(run) == if @is_ahead(sweep, key) { cells } else { moves.moved(cells) }
+          and @runs.place(run) == if @is_ahead(cursor, key) { cells } else { moves.moved(cells) }
       }
     }
 
     spec before = @slots
-    at = @slots.marked.next(edit sweep) else return
+    at = @slots.marked.next(edit cursor) else return
     if @slots.is_filled(at) and edit @slots.payload(at) is :run(run) {
       @runs.follow(edit run, moves)
       proof if can_follow { slots.payload_is_changed(before, @slots, at) }
     } else {
-      @slots.unmark(at, sweep)
+      @slots.unmark(at, cursor)
     }
   }
 }
@@ -668,16 +668,16 @@ fn MultiMap.trim_runs(edit self) -> Size {
     if was_sound { @is_trimmed(key) }
   }
 
-  var sweep = @slots.marked.sweep(), given_up = 0
+  var cursor = @slots.marked.cursor(), given_up = 0
   loop {
-    invariant sweep.is_of(@slots.marked)
+    invariant cursor.is_of(@slots.marked)
     invariant if was_sound { @has_given_up(old self, given_up) }
     invariant every key: K {
-      if was_sound { @is_trimmed(key) or @is_ahead(sweep, key) }
+      if was_sound { @is_trimmed(key) or @is_ahead(cursor, key) }
     }
 
     spec before = self
-    at = @slots.marked.next(edit sweep) else return given_up
+    at = @slots.marked.next(edit cursor) else return given_up
     if @slots.is_filled(at) and edit @slots.payload(at) is :run(run) {
       given_up += @runs.trim(edit run)
       proof if was_sound and before.slots.key_at(at) is some(key) {
@@ -698,13 +698,13 @@ fn MultiMap.renew_runs(edit self) {
   claim if was_valid { @keeps_capacities(old self) }
 
   records = @runs.shrink_to_fit()
-  var sweep = @slots.marked.sweep()
+  var cursor = @slots.marked.cursor()
   loop {
-    invariant sweep.is_of(@slots.marked)
+    invariant cursor.is_of(@slots.marked)
     invariant if was_valid { @keeps_all_but_places(old self) }
     invariant every key: K {
       if was_valid and @run_of(key) is some(run) and (old self).run_of(key) is some(was) {
-        if @is_ahead(sweep, key) {
+        if @is_ahead(cursor, key) {
           run == was
         } else {
           @runs.knows(run) and @runs.place(run) == records.place(was)
@@ -713,12 +713,12 @@ fn MultiMap.renew_runs(edit self) {
     }
 
     spec before = @slots
-    at = @slots.marked.next(edit sweep) else break
+    at = @slots.marked.next(edit cursor) else break
     if @slots.is_filled(at) and edit @slots.payload(at) is :run(run) {
       @runs.renew(edit run, records)
       proof if was_valid { slots.payload_is_changed(before, @slots, at) }
     } else {
-      @slots.unmark(at, sweep)
+      @slots.unmark(at, cursor)
     }
   }
 

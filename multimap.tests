@@ -197,7 +197,7 @@ test "a compaction or shrink_to_fit unmarks the slots that have lost their runs"
   for key in 0..300 { index.extend(key, [1, 2]) }
   for key in 1..300 { index.retain(key, value => value <= key % 2) }
   if each(true, false) { index.set_max_waste_percent(0) } else { index.shrink_to_fit() }
-  var sweep = index.slots.marked.sweep()
-  expect index.slots.marked.next(edit sweep) == index.find(0)
-  expect index.slots.marked.next(edit sweep) is none
+  var cursor = index.slots.marked.cursor()
+  expect index.slots.marked.next(edit cursor) == index.find(0)
+  expect index.slots.marked.next(edit cursor) is none
 }

@@ -244,22 +244,22 @@ pub inline fn SparseSet.has(self, position: Size) -> Bool {
   (word >> (position % 64)) & 1 != 0
 }
 
-// How far a visit to a SparseSet's positions has got. `left` has the bits still to come from the
+// How far a pass over a SparseSet's positions has got. `left` has the bits still to come from the
 // word at `index`. After those come the first `words_left` of the set's used words, last first.
-pub type Sweep { index: Size, left: u64, words_left: Size }
+pub type Cursor { index: Size, left: u64, words_left: Size }
 
-pub spec fn Sweep.is_of(self, set: SparseSet) -> Bool {
+pub spec fn Cursor.is_of(self, set: SparseSet) -> Bool {
   @words_left <= set.used.size
     and not set.used[..@words_left].has(@index)
     and (@left == 0 or @is_in_used_word(set))
     and every bit in 0..64 { not has_bit(@left, bit) or has_bit(set.word(@index), bit) }
 }
 
-spec fn Sweep.is_in_used_word(self, set: SparseSet) -> Bool {
+spec fn Cursor.is_in_used_word(self, set: SparseSet) -> Bool {
   @index == 0 or set.used.get(@words_left) == @index
 }
 
-pub spec fn Sweep.will_visit(self, set: SparseSet, position: Int) -> Bool {
+pub spec fn Cursor.will_visit(self, set: SparseSet, position: Int) -> Bool {
   opaque
 
   set.includes(position)
@@ -270,58 +270,60 @@ pub spec fn Sweep.will_visit(self, set: SparseSet, position: Int) -> Bool {
     }
 }
 
-pub spec fn Sweep.is_at(self, set: SparseSet, position: Int) -> Bool {
+pub spec fn Cursor.is_at(self, set: SparseSet, position: Int) -> Bool {
   @is_of(set)
     and @is_in_used_word(set)
     and position / 64 == @index
     and not @will_visit(set, position)
 }
 
-pub inline fn SparseSet.sweep(self) -> Sweep {
+pub inline fn SparseSet.cursor(self) -> Cursor {
   claim result.is_of(self) and every at: Int { result.will_visit(self, at) == @includes(at) }
 
-  Sweep { index: 0, left: @first, words_left: @used.size }
+  Cursor { index: 0, left: @first, words_left: @used.size }
 }
 
-// A sweep returns each position once.
-pub inline fn SparseSet.next(self, edit sweep: Sweep) -> Int? {
-  spec was_ours = (old sweep).is_of(self)
+// A cursor returns each position once.
+pub inline fn SparseSet.next(self, edit cursor: Cursor) -> Int? {
+  spec was_ours = (old cursor).is_of(self)
 
   claim if was_ours and result is some(at) {
-    (old sweep).will_visit(self, at) and sweep.is_at(self, at)
+    (old cursor).will_visit(self, at) and cursor.is_at(self, at)
   }
 
   claim every at: Int {
     if was_ours and result != at {
-      sweep.will_visit(self, at) == (old sweep).will_visit(self, at)
+      cursor.will_visit(self, at) == (old cursor).will_visit(self, at)
     }
   }
 
   claim if result is none {
-    every at: Int { not sweep.will_visit(self, at) }
+    every at: Int { not cursor.will_visit(self, at) }
   }
 
-  if sweep.left == 0 {
-    if sweep.words_left == 0 { return none }
-    index = @used[sweep.words_left - 1]
-    sweep = Sweep { index, left: @words[index], words_left: sweep.words_left - 1 }
+  if cursor.left == 0 {
+    if cursor.words_left == 0 { return none }
+    index = @used[cursor.words_left - 1]
+    cursor = Cursor { index, left: @words[index], words_left: cursor.words_left - 1 }
   }
 
-  prove if was_ours { sweep.is_of(self) }
-  sweep.index * 64 + take_lowest(edit sweep.left)
+  prove if was_ours { cursor.is_of(self) }
+  cursor.index * 64 + take_lowest(edit cursor.left)
 }
 
-// Removes the position that the sweep has just returned.
-pub fn SparseSet.remove(edit self, position: Size, sweep: Sweep) {
-  spec is_there = sweep.is_at(old self, position)
+// Removes the position that the cursor has just returned.
+pub fn SparseSet.remove(edit self, position: Size, cursor: Cursor) {
+  spec is_there = cursor.is_at(old self, position)
 
   claim every at: Int {
     @includes(at) == ((old self).includes(at) and at != position)
   }
 
-  claim if is_there { sweep.is_of(self) }
+  claim if is_there { cursor.is_of(self) }
   claim every at: Int {
-    if is_there { sweep.will_visit(self, at) == sweep.will_visit(old self, at) }
+    if is_there {
+      cursor.will_visit(self, at) == cursor.will_visit(old self, at)
+    }
   }
 
   index = position / 64
@@ -330,9 +332,9 @@ pub fn SparseSet.remove(edit self, position: Size, sweep: Sweep) {
     return
   }
 
-  if @used[sweep.words_left] != index { panic("a sweep only removes the position that it's at") }
+  if @used[cursor.words_left] != index { panic("a cursor only removes the position that it's at") }
   @words[index] = with_bit(@words[index], position % 64, false)
-  if @words[index] == 0 { @used.swap_remove(sweep.words_left) }
+  if @words[index] == 0 { @used.swap_remove(cursor.words_left) }
 }
 
 inline fn with_bit(word: u64, changed: Bit, is_set: Bool) -> u64 {

@@ -43,10 +43,10 @@ test "a sparse set visits each position once, until it's dropped" (rounds: List<
       model.add(position)
     }
 
-    var seen = List<Int>(), sweep = set.sweep()
-    while set.next(edit sweep) is some(position) {
+    var seen = List<Int>(), cursor = set.cursor()
+    while set.next(edit cursor) is some(position) {
       seen.push(position)
-      if position % 3 == round % 3 { set.remove(position, sweep) }
+      if position % 3 == round % 3 { set.remove(position, cursor) }
     }
 
     expect seen.sorted() == model.keys().sorted()

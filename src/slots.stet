@@ -10,7 +10,7 @@
 import splitmix
 
 import ../hashing { TableKey }
-import ./bits { SparseSet, Sweep }
+import ./bits { Cursor, SparseSet }
 import ./crowding { Crowding, would_crowd }
 import ./group { Group, deleted, empty, lane_count, tag_of }
 
@@ -194,7 +194,7 @@ pub fn Slots.shrink_to_fit(edit self) {
 // Adds a key's position to `marked`. The mark moves with the key, and can outlast it.
 pub inline fn Slots.mark(edit self, at: Int) { @marked.add(at) }
 
-pub inline fn Slots.unmark(edit self, at: Int, sweep: Sweep) { @marked.remove(at, sweep) }
+pub inline fn Slots.unmark(edit self, at: Int, cursor: Cursor) { @marked.remove(at, cursor) }
 
 pub fn Slots.clear(edit self) {
   claim @is_valid() and every key: K { @place_of(key) is none }
@@ -203,7 +203,8 @@ pub fn Slots.clear(edit self) {
   self = Slots.new(@seed)
 }
 
-// How far a visit to all the keys has got. `left` has a bit for each of the block's remaining keys.
+// How far a pass over all the keys has got. Each visit and each sweep of the map is one walk.
+// `left` has a bit for each of the block's remaining keys.
 pub data Walk { step: Size = 0, block_start: Size = 0, left: u64 = 0 }
 
 // Returns the position of the walk's next key. Blocks are visited in bit-reversed order, so that

@@ -182,8 +182,8 @@ test "a mark stays with its key as the table is rebuilt" {
 
   for key in 500..1000 { slots.remove(try slots.position(key)) }
   slots.shrink_to_fit()
-  var seen = List<Int>(), sweep = slots.marked.sweep()
-  while slots.marked.next(edit sweep) is some(at) { seen.push(slots.payload(at)) }
+  var seen = List<Int>(), cursor = slots.marked.cursor()
+  while slots.marked.next(edit cursor) is some(at) { seen.push(slots.payload(at)) }
   expect seen.sorted() == List.filled_by(72, n => 7 * n)
 }
 

@@ -18,8 +18,8 @@ proof fn records_differ<K: TableKey, V: Plain>(map: MultiMap<K, V>) {
 
 spec fn MultiMap.knows_run(self, key: K) -> Bool { @runs.knows(@run_of(key) else no_run) }
 
-spec fn MultiMap.is_ahead(self, sweep: Sweep, key: K) -> Bool {
-  @slots.place_of(key) is some(at) and sweep.will_visit(@slots.marked, at)
+spec fn MultiMap.is_ahead(self, cursor: Cursor, key: K) -> Bool {
+  @slots.place_of(key) is some(at) and cursor.will_visit(@slots.marked, at)
 }
 
 // The cells and the lone values are as they were, and the same keys have runs.
