@@ -491,7 +491,7 @@ fn MultiMap.remove_value(edit self, at: Int, index: Int) {
     :run(before) => {
       var run = copy before
       @runs.remove_at(edit run, index)
-      prove identical(@shortened_key(old self, at, run), (old self).sound_key_at(at))
+      prove identical(@shortened_key(old self, at, run), (old self).consistent_key_at(at))
       @settle(at, run, proof_only(old self))
       @compact_if_due()
     }
@@ -502,7 +502,7 @@ fn MultiMap.remove_value(edit self, at: Int, index: Int) {
 
 // It may leave a compaction due.
 inline fn MultiMap.sweep_values_at(edit self, at: Int, answer: fn(K, V) -> V?) {
-  spec swept = (old self).sound_key_at(at)
+  spec swept = (old self).consistent_key_at(at)
 
   claim if swept is some(key) { @sweeps_only(old self, at, key) }
   claim if swept is some(key) {
@@ -553,7 +553,7 @@ fn MultiMap.finish_sweep(
 
 // Returns how many values the key had. It may leave a compaction due.
 inline fn MultiMap.remove_key_at(edit self, at: Int) -> ignorable Size {
-  claim if (old self).sound_key_at(at) is some(key) {
+  claim if (old self).consistent_key_at(at) is some(key) {
     @sweeps_only(old self, at, key) and result == (old self).list(key).size and @list(key).size == 0
   }
 
@@ -561,7 +561,10 @@ inline fn MultiMap.remove_key_at(edit self, at: Int) -> ignorable Size {
   if @slots.payload(at) is :run(run) { @runs.close(run) }
   @slots.remove(at)
   @value_count -= count
-  proof if (old self).sound_key_at(at) is some(key) { one_list_is_changed(old self, self, key) }
+  proof if (old self).consistent_key_at(at) is some(key) {
+    one_list_is_changed(old self, self, key)
+  }
+
   count
 }
 
@@ -571,7 +574,7 @@ fn MultiMap.settle(edit self, at: Int, run: Run, before: ProofOnly<MultiMap<K, V
   spec shortened = (old self).shortened_key(before, at, run)
 
   claim if shortened is some(key) {
-    @is_sound() and @sets_list(before, key, (old @runs).list(run))
+    @is_consistent() and @sets_list(before, key, (old @runs).list(run))
   }
 
   claim @slots.keeps_other_places(old @slots, at)
@@ -610,14 +613,14 @@ fn MultiMap.settle(edit self, at: Int, run: Run, before: ProofOnly<MultiMap<K, V
 }
 
 inline fn MultiMap.compact_if_due(edit self, may_copy: Bool = true) {
-  claim if (old self).is_sound() { @is_valid() and @keeps_lists(old self) }
-  claim if (old self).is_sound() { @keeps_capacities(old self) }
+  claim if (old self).is_consistent() { @is_valid() and @keeps_lists(old self) }
+  claim if (old self).is_consistent() { @keeps_capacities(old self) }
   claim if (old self).is_within_threshold() { identical(self, old self) }
 
   if @runs.compact_if_due(may_copy) is some(moves) {
-    proof if (old self).is_sound() { records_differ(old self) }
+    proof if (old self).is_consistent() { records_differ(old self) }
     @follow(moves)
-    proof if (old self).is_sound() { lists_are_moved(old self, self, moves) }
+    proof if (old self).is_consistent() { lists_are_moved(old self, self, moves) }
   }
 }
 
@@ -661,26 +664,26 @@ fn MultiMap.follow(edit self, moves: Moves) {
 
 // Returns how many cells the runs gave up. It may leave a compaction due.
 fn MultiMap.trim_runs(edit self) -> Size {
-  spec was_sound = (old self).is_sound()
+  spec was_consistent = (old self).is_consistent()
 
-  claim if was_sound { @has_given_up(old self, result) }
+  claim if was_consistent { @has_given_up(old self, result) }
   claim every key: K {
-    if was_sound { @is_trimmed(key) }
+    if was_consistent { @is_trimmed(key) }
   }
 
   var cursor = @slots.marked.cursor(), given_up = 0
   loop {
     invariant cursor.is_of(@slots.marked)
-    invariant if was_sound { @has_given_up(old self, given_up) }
+    invariant if was_consistent { @has_given_up(old self, given_up) }
     invariant every key: K {
-      if was_sound { @is_trimmed(key) or @is_ahead(cursor, key) }
+      if was_consistent { @is_trimmed(key) or @is_ahead(cursor, key) }
     }
 
     spec before = self
     at = @slots.marked.next(edit cursor) else return given_up
     if @slots.is_filled(at) and edit @slots.payload(at) is :run(run) {
       given_up += @runs.trim(edit run)
-      proof if was_sound and before.slots.key_at(at) is some(key) {
+      proof if was_consistent and before.slots.key_at(at) is some(key) {
         slots.payload_is_changed(before.slots, @slots, at)
         one_list_is_changed(before, self, key)
       }

@@ -1,4 +1,4 @@
-// Two sets of positions that take a bit for each: one for ranges, and one for a scattered few.
+// Two sets of positions that take a bit for each: one for ranges, and one for a few far apart.
 
 part proofs/bits
 

@@ -63,26 +63,26 @@ pub inline fn Slots.probe(self, key: K.Lookup) -> Probe<K> {
 // In a large table, the processor overlaps as many searches as it has room for their instructions.
 // So each one that's added here costs about 1% of a lookup, though the time goes on cache misses.
 pub inline fn Slots.find(self, key: K.Lookup, probe: Probe<K>) -> Int? {
-  spec is_sound = is_sound_key<K>() and @is_valid() and @is_probe_for(K.from_lookup(key), probe)
+  spec can_search = is_sound_key<K>() and @is_valid() and @is_probe_for(K.from_lookup(key), probe)
   spec wanted = @place_of(K.from_lookup(key))
 
-  claim if is_sound { result == wanted }
+  claim if can_search { result == wanted }
 
   var start = @home(probe.hash)
   @slots.prefetch(start)
 
   // A key that's there has its tag, and no empty slot would end the search before its group.
-  prove if is_sound and wanted is some(at) {
+  prove if can_search and wanted is some(at) {
     @slots[at] is some(slot) and @is_found_at(slot, at, 0)
   }
 
   while start <= @controls.size - lane_count {
-    invariant if is_sound and wanted is some(at) { @home(probe.hash) <= start <= at }
+    invariant if can_search and wanted is some(at) { @home(probe.hash) <= start <= at }
 
     controls = Group.at(@controls, start)
     var lanes = controls.matching(tag_of(probe.hash))
     while not lanes.is_empty() {
-      invariant if is_sound and wanted is some(place) and place < start + lane_count {
+      invariant if can_search and wanted is some(place) and place < start + lane_count {
         lanes.includes(place - start)
       }
 
@@ -116,7 +116,7 @@ pub inline fn Slots.insert(edit self, key: K.Lookup, probe: Probe<K>, payload: P
     @place_of(added) == result and identical(@get(added), some(payload))
   }
 
-  if @crowding.is_past_limit { @scatter() }
+  if @crowding.is_past_limit { @rearrange() }
   @reserve(1)
   home = @home(probe.hash)
   at = @vacancy(home)
@@ -350,7 +350,7 @@ fn Slots.add_slot(edit self) {
 }
 
 // Gives every key a new home, which has nothing to do with its homes in other tables.
-fn Slots.scatter(edit self) {
+fn Slots.rearrange(edit self) {
   claim if (old self).is_valid() { @is_valid() and @keeps_keys(old self) }
 
   @rebuild(@capacity, @next_multiplier())

@@ -120,7 +120,7 @@ fn Slots.walked(self) -> List<P> {
   seen
 }
 
-// Its hash puts every key at the last home, whatever the table's size, unless they're scattered.
+// Its hash puts every key at the last home, whatever the table's size, unless they're rearranged.
 data Last { number: Int }
 
 Last is Hashed {
@@ -130,7 +130,7 @@ Last is Hashed {
 test "keys that overflow the last home are kept as the table grows and shrinks" {
   var slots = Slots<Last, Int>.new(0)
   for number in 0..400 {
-    slots.crowding = Crowding.new()  // So that they aren't scattered.
+    slots.crowding = Crowding.new()  // So that they aren't rearranged.
     slots.put(Last { number }, number)
   }
 
@@ -143,7 +143,7 @@ test "keys that overflow the last home are kept as the table grows and shrinks" 
   }
 }
 
-test "keys that all have one hash are seldom scattered, and are still found" {
+test "keys that all have one hash are seldom rearranged, and are still found" {
   var slots = Slots<Last, Int>.new(0), multipliers = Set<u64>()
   for number in 0..1500 {
     slots.put(Last { number }, number)
@@ -158,8 +158,8 @@ test "keys that all have one hash are seldom scattered, and are still found" {
   }
 }
 
-// Scattering a large table takes time and memory that ordinary use shouldn't pay.
-test "keys that are added, turned over, merged or shrunk in the usual way aren't scattered" {
+// Rearranging a large table takes time and memory that ordinary use shouldn't pay.
+test "keys that are added, turned over, merged or shrunk in the usual way aren't rearranged" {
   var slots = Slots<Int, Int>.new(0), other = Slots<Int, Int>.new(0)
   slots.reserve(each(0, 10_000))
   for key in 0..30_000 {

@@ -12,7 +12,7 @@ spec fn MultiMap.has_distinct_records(self) -> Bool {
 }
 
 proof fn records_differ<K: TableKey, V: Plain>(map: MultiMap<K, V>) {
-  require map.is_sound()
+  require map.is_consistent()
   claim map.has_distinct_records()
 }
 
@@ -42,7 +42,7 @@ proof fn lists_are_moved<K: TableKey, V: Plain>(
   after: MultiMap<K, V>,
   moves: Moves,
 ) {
-  require before.is_sound(),
+  require before.is_consistent(),
     after.marks_its_runs(),
     after.runs.is_compacted_from(before.runs, moves)
   require every key: K {
@@ -55,7 +55,7 @@ proof fn lists_are_moved<K: TableKey, V: Plain>(
     }
   }
 
-  claim after.is_sound()
+  claim after.is_consistent()
   claim every key: K { identical(after.list(key), before.list(key)) }
 
   prove every key: K {
@@ -104,13 +104,13 @@ proof fn one_list_is_changed<K: TableKey, V: Plain>(
   spec was = before.run_of(changed) else no_run
   spec now = after.run_of(changed) else no_run
 
-  require before.is_sound(),
+  require before.is_consistent(),
     after.slots.is_valid(),
     after.slots.keeps_other_keys(before.slots, changed)
   require after.runs.replaces(before.runs, was, now), after.has_proper_run(changed)
   require after.run_of(changed) is none or after.slots.is_marked(changed)
 
-  claim after.is_sound()
+  claim after.is_consistent()
   claim every key: K {
     identical(key, changed) or identical(after.list(key), before.list(key))
   }
@@ -137,7 +137,7 @@ spec fn MultiMap.is_trimmed(self, key: K) -> Bool { @capacity_of(key) == @cells_
 
 // The lists have given up this many cells, and nothing else has happened.
 spec fn MultiMap.has_given_up(self, before: MultiMap<K, V>, cells: Int) -> Bool {
-  @is_sound()
+  @is_consistent()
     and @keeps_lists(before)
     and @cells_in_lists() == before.cells_in_lists() - cells
     and @runs.cell_count() == before.runs.cell_count()
@@ -145,9 +145,9 @@ spec fn MultiMap.has_given_up(self, before: MultiMap<K, V>, cells: Int) -> Bool 
     and @threshold() == before.threshold()
 }
 
-// The key in a slot, if all that has happened to a sound map is that the key's run became `run`.
+// The key in a slot, if the map was consistent and the only change is that its run became `run`.
 spec fn MultiMap.shortened_key(self, before: MultiMap<K, V>, at: Int, run: Run) -> K? {
-  key = try before.sound_key_at(at)
+  key = try before.consistent_key_at(at)
   was = try before.run_of(key)
   is_only_change = identical(@slots, before.slots) and @runs.replaces(before.runs, was, run)
   if is_only_change and @runs.holds(run) { key } else { none }
@@ -164,7 +164,7 @@ proof fn lists_stay_in_place<K: TableKey, V: Plain>(before: MultiMap<K, V>, afte
 }
 
 proof fn unowned_cells_are_counted<K: TableKey, V: Plain>(map: MultiMap<K, V>, end: Size) {
-  require map.is_sound()
+  require map.is_consistent()
   claim range_list(0, end).count(cell => not map.is_in_a_list(cell)) == map.runs.waste_before(end)
 
   if end > 0 { unowned_cells_are_counted(map, end - 1) }

@@ -11,7 +11,7 @@ spec fn MultiMap.is_sweeping(self, first: MultiMap<K, V>, walk: Walk) -> Bool {
   opaque
 
   @is_swept_from(first)
-    and @is_sound()
+    and @is_consistent()
     and @slots.is_walked_by(walk)
     and (every key: K { @list(key).size <= first.list(key).size })
     and every key: K {
@@ -25,7 +25,7 @@ spec fn MultiMap.is_swept_from(self, first: MultiMap<K, V>) -> Bool {
 
   end = first.slots.slot_count()
   first.is_valid()
-    and @is_sound()
+    and @is_consistent()
     and @keeps_array(first)
     and @values_lost(first, end) == first.value_count - @value_count
     and @keys_lost(first, end) == first.key_count() - @key_count()
@@ -53,7 +53,7 @@ spec fn MultiMap.keeps_array(self, before: MultiMap<K, V>) -> Bool {
 spec fn MultiMap.sweeps_only(self, before: MultiMap<K, V>, at: Int, key: K) -> Bool {
   opaque
 
-  @is_sound()
+  @is_consistent()
     and @changes_only(before, key, @list(key))
     and @list(key).size <= before.list(key).size
     and @slots.keeps_other_places(before.slots, at)

@@ -99,14 +99,14 @@ pub spec fn MultiMap.keeps_capacities(self, before: MultiMap<K, V>) -> Bool {
 pub spec fn MultiMap.cells_in_lists(self) -> Int { @runs.cell_count() - @runs.waste() }
 
 // A new map is valid, and every call keeps it so.
-pub spec fn MultiMap.is_valid(self) -> Bool { @is_sound() and @is_within_threshold() }
+pub spec fn MultiMap.is_valid(self) -> Bool { @is_consistent() and @is_within_threshold() }
 
 spec fn MultiMap.is_within_threshold(self) -> Bool {
   100 * @runs.waste() <= @threshold() * @runs.cell_count()
 }
 
 // It's valid, except that a compaction may be due.
-spec fn MultiMap.is_sound(self) -> Bool {
+spec fn MultiMap.is_consistent(self) -> Bool {
   slots.is_sound_key<K>()
     and @marks_its_runs()
     and @runs.is_valid()
@@ -148,8 +148,8 @@ spec fn MultiMap.valid_key_at(self, at: Int) -> K? {
   if @is_valid() { @slots.key_at(at) } else { none }
 }
 
-spec fn MultiMap.sound_key_at(self, at: Int) -> K? {
-  if @is_sound() { @slots.key_at(at) } else { none }
+spec fn MultiMap.consistent_key_at(self, at: Int) -> K? {
+  if @is_consistent() { @slots.key_at(at) } else { none }
 }
 
 pub spec fn Entries.is_valid(self) -> Bool { @map.is_valid() and @map.slots.is_walked_by(@walk) }
