@@ -3,6 +3,9 @@
 //
 // A lone value is stored in its key's hash slot. Longer lists are runs in one shared array. Either
 // way, `get` returns a key's values as one slice, in the order that they were added.
+//
+// This file has the public calls and their claims. The steps that they take are in src/steps/, the
+// claims' terms are in src/terms/, and the lemmas are in src/proofs/.
 
 pub module
 
@@ -14,6 +17,7 @@ import ./src/questions {
 import ./src/runs { Extent, Moves, Run, Runs, no_run }
 import ./src/slots { Slots, Walk }
 
+part src/steps/one_key, src/steps/every_run, src/steps/sweeps
 part src/terms/multimap, src/proofs/multimap, src/proofs/sweeps
 
 pub type Percent = runs.Percent
@@ -450,289 +454,4 @@ pub fn MultiMap.trim(edit self) -> ignorable Size {
   @compact_if_due()
   @shrink_to_fit()
   given_up
-}
-
-fn MultiMap.extend_at(edit self, at: Int, values: [V]) {
-  claim if (old self).valid_key_at(at) is some(key) and values.size > 0 {
-    @is_valid() and @sets_list(old self, key, (old self).list(key) + values)
-  }
-
-  claim if (old self).valid_key_at(at) is some(key) and (old self).has_room(key, values.size) {
-    @start_of(key) == (old self).start_of(key)
-  }
-
-  match edit @slots.payload(at) {
-    :run(run) => @runs.extend(edit run, values)
-    :lone([first]) => {
-      opened = @runs.open(first, values)
-      @slots.payload(at) = :run(opened)
-      @slots.mark(at)
-    }
-  }
-
-  proof if (old self).valid_key_at(at) is some(key) {
-    slots.payload_is_changed(old @slots, @slots, at)
-    if values.size > 0 { one_list_is_changed(old self, self, key) }
-  }
-
-  @compact_if_due()
-}
-
-fn MultiMap.remove_value(edit self, at: Int, index: Int) {
-  claim if (old self).valid_key_at(at) is some(key) and 0 <= index < (old self).list(key).size {
-    @is_valid() and @changes_only(old self, key, (old self).list(key).without(index))
-  }
-
-  match @slots.payload(at) {
-    :lone(_) => {
-      @slots.remove(at)
-      proof if (old self).valid_key_at(at) is some(key) { one_list_is_changed(old self, self, key) }
-    }
-    :run(before) => {
-      var run = copy before
-      @runs.remove_at(edit run, index)
-      prove identical(@shortened_key(old self, at, run), (old self).consistent_key_at(at))
-      @settle(at, run, proof_only(old self))
-      @compact_if_due()
-    }
-  }
-
-  @value_count -= 1
-}
-
-// It may leave a compaction due.
-inline fn MultiMap.sweep_values_at(edit self, at: Int, answer: fn(K, V) -> V?) {
-  spec swept = (old self).consistent_key_at(at)
-
-  claim if swept is some(key) { @sweeps_only(old self, at, key) }
-  claim if swept is some(key) {
-    are_about(answers<K, V>(), key) and turn_into(answers<K, V>(), (old self).list(key), @list(key))
-  } except [answer]
-
-  match @slots.payload(at) {
-    :lone([value]) => {
-      if ask_about_value(@slots.key(at), value, answer).replacement is some(replacement) {
-        @slots.payload(at) = :lone([replacement])
-        proof if swept is some(key) {
-          slots.payload_is_changed(old @slots, @slots, at)
-          one_list_is_changed(old self, self, key)
-        }
-      } else {
-        @remove_key_at(at)
-      }
-    }
-    :run(before) => {
-      var run = copy before
-      @value_count -= @runs.rewrite(edit run, @slots.key(at), answer)
-      @settle(at, run, proof_only(old self))
-    }
-  }
-}
-
-// Takes the counts from before the sweep.
-fn MultiMap.finish_sweep(
-  edit self,
-  value_count: Size,
-  key_count: Size,
-  first: ProofOnly<MultiMap<K, V>>,
-) -> Removed {
-  spec was_swept = (old self).is_swept_from(first)
-    and value_count == first.value_count
-    and key_count == first.key_count()
-
-  claim if was_swept { @is_valid() and @keeps_lists(old self) }
-  claim if was_swept { @has_lost(first, result) and @has_compacted_as_due(first) }
-
-  @compact_if_due(may_copy: false)
-  proof if was_swept {
-    losses_change(first, old self, self, -1, first.slots.slot_count())
-  }
-
-  Removed { values: value_count - @value_count, keys: key_count - @key_count() }
-}
-
-// Returns how many values the key had. It may leave a compaction due.
-inline fn MultiMap.remove_key_at(edit self, at: Int) -> ignorable Size {
-  claim if (old self).consistent_key_at(at) is some(key) {
-    @sweeps_only(old self, at, key) and result == (old self).list(key).size and @list(key).size == 0
-  }
-
-  count = @values_at(at).size
-  if @slots.payload(at) is :run(run) { @runs.close(run) }
-  @slots.remove(at)
-  @value_count -= count
-  proof if (old self).consistent_key_at(at) is some(key) {
-    one_list_is_changed(old self, self, key)
-  }
-
-  count
-}
-
-// Stores a run that has lost values, and frees what it no longer needs. A last value goes back to
-// the slot. It may leave a compaction due.
-fn MultiMap.settle(edit self, at: Int, run: Run, before: ProofOnly<MultiMap<K, V>>) {
-  spec shortened = (old self).shortened_key(before, at, run)
-
-  claim if shortened is some(key) {
-    @is_consistent() and @sets_list(before, key, (old @runs).list(run))
-  }
-
-  claim @slots.keeps_other_places(old @slots, at)
-  claim if (old @runs).list(run).size >= 2 and (old @runs).is_half_full(run) {
-    identical(@runs, old @runs)
-  }
-
-  match @runs.values(run) {
-    [] => {
-      @slots.remove(at)
-      @runs.close(run)
-    }
-    [last] => {
-      @slots.payload(at) = :lone([last])
-      @runs.close(run)
-    }
-    else => {
-      var kept = run
-      @runs.keep_half_full(edit kept)
-      @slots.payload(at) = :run(kept)
-    }
-  }
-
-  proof if shortened is some(key) {
-    if @slots.key_at(at) is not none { slots.payload_is_changed(old @slots, @slots, at) }
-    runs.changes_combine(
-      before.runs,
-      old @runs,
-      @runs,
-      before.run_of(key) else no_run,
-      run,
-      @run_of(key) else no_run,
-    )
-    one_list_is_changed(before, self, key)
-  }
-}
-
-inline fn MultiMap.compact_if_due(edit self, may_copy: Bool = true) {
-  claim if (old self).is_consistent() { @is_valid() and @keeps_lists(old self) }
-  claim if (old self).is_consistent() { @keeps_capacities(old self) }
-  claim if (old self).is_within_threshold() { identical(self, old self) }
-
-  if @runs.compact_if_due(may_copy) is some(moves) {
-    proof if (old self).is_consistent() { records_differ(old self) }
-    @follow(moves)
-    proof if (old self).is_consistent() { lists_are_moved(old self, self, moves) }
-  }
-}
-
-fn MultiMap.follow(edit self, moves: Moves) {
-  spec can_follow = (old self).marks_its_runs() and (old self).has_distinct_records()
-
-  // Every run follows its cells, and only once.
-  claim if can_follow { @keeps_all_but_places(old self) }
-  claim every key: K {
-    if can_follow and @run_of(key) is not none {
-      @cells_of(key) == moves.moved((old self).cells_of(key))
-    }
-  }
-
-  claim every key: K {
-    if can_follow and (old self).knows_run(key) { @knows_run(key) }
-  }
-
-  var cursor = @slots.marked.cursor()
-  loop {
-    invariant cursor.is_of(@slots.marked)
-    invariant if can_follow { @keeps_all_but_places(old self) }
-    invariant every key: K {
-      if can_follow and @run_of(key) is some(run) and (old self).run_of(key) is some(was) {
-        cells = (old @runs).place(was)
-        runs.record_id(run) == runs.record_id(was)
-          and @runs.place(run) == if @is_ahead(cursor, key) { cells } else { moves.moved(cells) }
-      }
-    }
-
-    spec before = @slots
-    at = @slots.marked.next(edit cursor) else return
-    if @slots.is_filled(at) and edit @slots.payload(at) is :run(run) {
-      @runs.follow(edit run, moves)
-      proof if can_follow { slots.payload_is_changed(before, @slots, at) }
-    } else {
-      @slots.unmark(at, cursor)
-    }
-  }
-}
-
-// Returns how many cells the runs gave up. It may leave a compaction due.
-fn MultiMap.trim_runs(edit self) -> Size {
-  spec was_consistent = (old self).is_consistent()
-
-  claim if was_consistent { @has_given_up(old self, result) }
-  claim every key: K {
-    if was_consistent { @is_trimmed(key) }
-  }
-
-  var cursor = @slots.marked.cursor(), given_up = 0
-  loop {
-    invariant cursor.is_of(@slots.marked)
-    invariant if was_consistent { @has_given_up(old self, given_up) }
-    invariant every key: K {
-      if was_consistent { @is_trimmed(key) or @is_ahead(cursor, key) }
-    }
-
-    spec before = self
-    at = @slots.marked.next(edit cursor) else return given_up
-    if @slots.is_filled(at) and edit @slots.payload(at) is :run(run) {
-      given_up += @runs.trim(edit run)
-      proof if was_consistent and before.slots.key_at(at) is some(key) {
-        slots.payload_is_changed(before.slots, @slots, at)
-        one_list_is_changed(before, self, key)
-      }
-    }
-  }
-}
-
-fn MultiMap.renew_runs(edit self) {
-  spec was_valid = (old self).is_valid()
-
-  claim if was_valid {
-    @is_valid() and @keeps_lists(old self) and @runs.has_cells_of(old @runs)
-  }
-
-  claim if was_valid { @keeps_capacities(old self) }
-
-  records = @runs.shrink_to_fit()
-  var cursor = @slots.marked.cursor()
-  loop {
-    invariant cursor.is_of(@slots.marked)
-    invariant if was_valid { @keeps_all_but_places(old self) }
-    invariant every key: K {
-      if was_valid and @run_of(key) is some(run) and (old self).run_of(key) is some(was) {
-        if @is_ahead(cursor, key) {
-          run == was
-        } else {
-          @runs.knows(run) and @runs.place(run) == records.place(was)
-        }
-      }
-    }
-
-    spec before = @slots
-    at = @slots.marked.next(edit cursor) else break
-    if @slots.is_filled(at) and edit @slots.payload(at) is :run(run) {
-      @runs.renew(edit run, records)
-      proof if was_valid { slots.payload_is_changed(before, @slots, at) }
-    } else {
-      @slots.unmark(at, cursor)
-    }
-  }
-
-  proof if was_valid { lists_stay_in_place(old self, self) }
-}
-
-inline fn MultiMap.find(self, key: K.Lookup) -> Int? { @slots.find(key, @slots.probe(key)) }
-
-inline fn MultiMap.values_at(self, at: Int) -> [V] {
-  match @slots.payload(at) {
-    :lone(value) => value[..]
-    :run(run) => @runs.values(run)
-  }
 }
