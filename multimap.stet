@@ -305,42 +305,9 @@ pub fn MultiMap.sweep_values(edit self, answer: fn(K, V) -> V?) -> ignorable Rem
   claim if was_valid { @has_compacted_as_due(old self) }
   claim before ask_about_value(_, _, _) { Runs.compact never called } except [answer]
 
-  (value_count, key_count) = (@value_count, @key_count())
-
-  // In the order of `entries`, so that it's quick for `answer` to add the keys to another map.
-  var walk = Walk {}
-  proof if was_valid { sweep_begins(self) }
-  loop {
-    invariant if was_valid { @is_sweeping(old self, walk) }
-    invariant if was_valid { @follows_answers(old self, walk, answers<K, V>()) }
-
-    spec before = self
-    spec earlier = walk
-    spec answered = answers<K, V>()
-    at = @slots.next_position(edit walk) else break
-    @sweep_values_at(at, answer)
-    proof if was_valid and before.slots.key_at(at) is some(key) {
-      one_key_is_swept(old self, before, self, earlier, walk, at)
-      prove before.will_sweep(earlier, key) and identical(before.list(key), (old self).list(key))
-      prove answered.is_prefix_of(answers<K, V>())
-      added = answers<K, V>()[answered.size..]
-      prove are_about(added, key)
-      prove turn_into(added, before.list(key), @list(key))
-      answers_are_followed(
-        old self,
-        before,
-        self,
-        earlier,
-        walk,
-        key,
-        answered,
-        added,
-        answers<K, V>(),
-      )
-    }
-  }
-
-  @finish_sweep(value_count, key_count, proof_only(old self))
+  before = @counts()
+  @ask_about_every_value(answer)
+  @finish_sweep(before)
 }
 
 // Asks `keep` once about each key and its values, and removes the keys for which it returns false.
@@ -371,36 +338,9 @@ pub fn MultiMap.sweep_keys(edit self, keep: fn(K, [V]) -> Bool) -> ignorable Rem
   claim if was_valid { @has_compacted_as_due(old self) }
   claim before ask_about_key(_, _, _) { Runs.compact never called } except [keep]
 
-  (value_count, key_count) = (@value_count, @key_count())
-
-  // In the order of `entries`, so that it's quick for `keep` to add the keys to another map.
-  var walk = Walk {}
-  proof if was_valid { sweep_begins(self) }
-  loop {
-    invariant if was_valid { @is_sweeping(old self, walk) }
-    invariant every key: K {
-      if was_valid {
-        ask_about_key<K, V>(key).calls.size
-          == Int((old self).list(key).size > 0 and not @will_sweep(walk, key))
-      }
-    }
-
-    invariant every ask_about_key<K, V>(key, shown) returned stays {
-      if was_valid {
-        not @will_sweep(walk, key)
-          and identical(shown, (old self).list(key))
-          and identical(@list(key), if stays { shown } else { [] })
-      }
-    }
-
-    spec before = self
-    spec earlier = walk
-    at = @slots.next_position(edit walk) else break
-    if not ask_about_key(@slots.key(at), @values_at(at), keep) { @remove_key_at(at) }
-    proof if was_valid { one_key_is_swept(old self, before, self, earlier, walk, at) }
-  }
-
-  @finish_sweep(value_count, key_count, proof_only(old self))
+  before = @counts()
+  @ask_about_every_key(keep)
+  @finish_sweep(before)
 }
 
 // Removes every key, and frees the map's memory.

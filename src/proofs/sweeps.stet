@@ -117,7 +117,7 @@ proof fn losses_are_counted<K: TableKey, V: Plain>(
   losses_change(first, before, after, at, first.slots.slot_count())
 }
 
-// Only the list of the key that `first` has at `changed`, if any, differs between the other two.
+// Only the list of the key that `first` has at `changed` differs between the other two.
 proof fn losses_change<K: TableKey, V: Plain>(
   first: MultiMap<K, V>,
   before: MultiMap<K, V>,
@@ -142,6 +142,19 @@ proof fn losses_change<K: TableKey, V: Plain>(
   if end > 0 { losses_change(first, before, after, changed, end - 1) }
 }
 
+proof fn losses_are_kept<K: TableKey, V: Plain>(
+  first: MultiMap<K, V>,
+  before: MultiMap<K, V>,
+  after: MultiMap<K, V>,
+  end: Int,
+) {
+  require after.keeps_lists(before)
+  claim after.values_lost(first, end) == before.values_lost(first, end)
+  claim after.keys_lost(first, end) == before.keys_lost(first, end)
+
+  if end > 0 { losses_are_kept(first, before, after, end - 1) }
+}
+
 // No answer is about a key that's still to come, and every other key has what its answers left.
 spec fn MultiMap.follows_answers(
   self,
@@ -161,29 +174,32 @@ spec fn MultiMap.follows_answers(
   }
 }
 
+// The key at `at` has been swept, by the answers in `given` that come after `answered`.
 proof fn answers_are_followed<K: TableKey, V: Plain>(
   first: MultiMap<K, V>,
   before: MultiMap<K, V>,
   after: MultiMap<K, V>,
   earlier: Walk,
   walk: Walk,
-  swept: K,
+  at: Int,
   answered: [Answer<K, V>],
-  added: [Answer<K, V>],
   given: [Answer<K, V>],
 ) {
-  require identical(given, answered + added)
-  require before.follows_answers(first, earlier, answered), before.will_sweep(earlier, swept)
-  require are_about(added, swept), turn_into(added, first.list(swept), after.list(swept))
+  require before.is_sweeping(first, earlier), before.follows_answers(first, earlier, answered)
+  require before.slots.will_visit(earlier, at), answered.is_prefix_of(given)
+  require before.slots.key_at(at) is some(key)
+    and after.sweeps_only(before, at, key)
+    and are_about(given[answered.size..], key)
+    and turn_into(given[answered.size..], before.list(key), after.list(key))
   require every key: K {
-    after.will_sweep(walk, key) == (before.will_sweep(earlier, key) and not identical(key, swept))
-  }
-
-  require every key: K {
-    identical(key, swept) or identical(after.list(key), before.list(key))
+    after.will_sweep(walk, key)
+      == (before.will_sweep(earlier, key) and not identical(before.slots.key_at(at), some(key)))
   }
 
   claim after.follows_answers(first, walk, given)
 
-  questions.one_key_is_answered(answered, added, given, swept)
+  if before.slots.key_at(at) is some(swept) {
+    prove before.will_sweep(earlier, swept) and identical(before.list(swept), first.list(swept))
+    questions.one_key_is_answered(answered, given[answered.size..], given, swept)
+  }
 }

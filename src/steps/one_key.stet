@@ -1,5 +1,4 @@
-// The private steps that find, lengthen or shorten one key's list. `at` is the position of its
-// slot.
+// The private steps that find, lengthen or shorten one key's list. `at` is its slot's position.
 
 part of multimap
 
