@@ -11,7 +11,7 @@ pub module
 import splitmix
 import type_parts { Array }
 
-import ./src/digests { Digested }
+import ./src/digests { Digested, word_of_tiny }
 
 // A key must equal itself, and equal keys must have equal hashes, or else lookups lose values. So a
 // type with its own `equals` needs its own `hash`. A hash may ignore its seed, but the ones here
@@ -158,10 +158,8 @@ inline fn hash_bytes(bytes: [u8], seed: u64) -> u64 {
   if size >= 8 {
     for at in 0..size - 8 by 8 { state = mix(state, bytes.load_le64(at)) }
     mix(state, bytes.load_le64(size - 8))
-  } else if size >= 4 {
-    mix(state, (u64(bytes.load_le32(0)) << 32) | u64(bytes.load_le32(size - 4)))
-  } else if size > 0 {
-    mix(state, (u64(bytes[0]) << 16) | (u64(bytes[size / 2]) << 8) | u64(bytes[size - 1]))
+  } else if word_of_tiny(bytes) is some(word) {
+    mix(state, word)
   } else {
     state
   }

@@ -48,7 +48,7 @@ pub Text is Digested {
         fourth: text.load_le64(size - 8),
       }
     } else if size < 8 {
-      TextDigest { first: word_of_tiny(text), second: 0, third: u64(size), fourth: 0 }
+      TextDigest { first: word_of_tiny(text) else 0, second: 0, third: u64(size), fourth: 0 }
     } else {
       TextDigest { first: Text.hash_lookup(text, seed), second: 0, third: long_marker, fourth: 0 }
     }
@@ -86,8 +86,8 @@ every other type is Digested {
   fn is_whole_digest(_digest: NoDigest) -> Bool { false }
 }
 
-// Has each of the bytes at least once.
-inline fn word_of_tiny(bytes: [u8]) -> u64 {
+// A word that has each of the bytes at least once, or none if there are no bytes.
+pub inline fn word_of_tiny(bytes: [u8]) -> u64? {
   require bytes.size < 8
 
   size = bytes.size
@@ -96,7 +96,7 @@ inline fn word_of_tiny(bytes: [u8]) -> u64 {
   } else if size > 0 {
     (u64(bytes[0]) << 16) | (u64(bytes[size / 2]) << 8) | u64(bytes[size - 1])
   } else {
-    0
+    none
   }
 }
 

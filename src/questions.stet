@@ -25,6 +25,7 @@ pub inline fn ask_about_value<K: Owned + Copy, V: Plain>(
 }
 
 // Asks about each value, moves the replacements to the front, and returns how many there are.
+// `move_to_front`, in runs.stet, says why `retain` doesn't use this.
 pub inline fn replace_values<K: Owned + Copy, V: Plain>(
   key: K,
   edit values: [V],

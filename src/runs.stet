@@ -159,13 +159,14 @@ pub fn Runs.retain(edit self, edit run: Run, keep: fn(V) -> Bool) -> Size {
   claim if was_held { result == all.size - @list(run).size }
   claim if was_held { identical(@list(run), all.filter(keep)) }
 
-  extent = @extent(run)
-  kept = move_to_front(edit @cells[extent.start..extent.start + extent.size], keep)
-  @update(edit run, Extent { ..extent, size: kept })
-  extent.size - kept
+  @shorten(edit run, (edit values) => move_to_front(edit values, keep))
 }
 
 // Returns how many values passed the test.
+//
+// `replace_values` has a loop like this one. That one has to ask through `ask_about_value`, whose
+// calls a sweep's claims count, and it branches on each answer. This one has no branch to
+// mispredict, and its claim is in terms of `keep` itself.
 inline fn move_to_front<V: Plain>(edit values: [V], keep: fn(V) -> Bool) -> Size {
   claim result <= values.size
   claim identical(values[..result], (old values).filter(keep))
@@ -201,8 +202,14 @@ pub inline fn Runs.rewrite<V: Plain, K: Owned + Copy>(
   claim are_about(answers<K, V>(), key) except [answer]
   claim if was_held { turn_into(answers<K, V>(), all, @list(run)) } except [answer]
 
+  @shorten(edit run, (edit values) => replace_values(key, edit values, answer))
+}
+
+// `pack` puts the values that stay at the run's front, and says how many there are. This drops
+// the rest, and returns their count.
+inline fn Runs.shorten(edit self, edit run: Run, pack: fn(edit [V]) -> Size) -> Size {
   extent = @extent(run)
-  kept = replace_values(key, edit @cells[extent.start..extent.start + extent.size], answer)
+  kept = pack(edit @cells[extent.start..extent.start + extent.size])
   @update(edit run, Extent { ..extent, size: kept })
   extent.size - kept
 }

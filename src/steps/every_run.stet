@@ -1,4 +1,7 @@
 // The private steps that change every run: a compaction, a trim and a shrink.
+//
+// They find the runs by the slots' marks, with `change_next_run`. Each has a loop of its own around
+// that, since its proof has to say what has become of the runs that the cursor has passed.
 
 part of multimap
 
@@ -41,14 +44,8 @@ fn MultiMap.follow(edit self, moves: Moves) {
       }
     }
 
-    spec before = @slots
-    at = @slots.marked.next(edit cursor) else return
-    if @slots.is_filled(at) and edit @slots.payload(at) is :run(run) {
-      @runs.follow(edit run, moves)
-      proof if can_follow { slots.payload_is_changed(before, @slots, at) }
-    } else {
-      @slots.unmark(at, cursor)
-    }
+    at = change_next_run(edit @slots, edit cursor, (edit run) => @runs.follow(edit run, moves))
+    if at is none { return }
   }
 }
 
@@ -70,13 +67,14 @@ fn MultiMap.trim_runs(edit self) -> Size {
     }
 
     spec before = self
-    at = @slots.marked.next(edit cursor) else return given_up
-    if @slots.is_filled(at) and edit @slots.payload(at) is :run(run) {
+
+    // A trim ends by rebuilding the table, which drops the marks of empty slots at no cost.
+    at = change_next_run(edit @slots, edit cursor, unmarks: false, change: (edit run) => {
       given_up += @runs.trim(edit run)
-      proof if was_consistent and before.slots.key_at(at) is some(key) {
-        slots.payload_is_changed(before.slots, @slots, at)
-        one_list_is_changed(before, self, key)
-      }
+    }) else return given_up
+
+    proof if was_consistent and before.slots.key_at(at) is some(key) {
+      if before.run_of(key) is not none { one_list_is_changed(before, self, key) }
     }
   }
 }
@@ -105,15 +103,28 @@ fn MultiMap.renew_runs(edit self) {
       }
     }
 
-    spec before = @slots
-    at = @slots.marked.next(edit cursor) else break
-    if @slots.is_filled(at) and edit @slots.payload(at) is :run(run) {
-      @runs.renew(edit run, records)
-      proof if was_valid { slots.payload_is_changed(before, @slots, at) }
-    } else {
-      @slots.unmark(at, cursor)
-    }
+    at = change_next_run(edit @slots, edit cursor, (edit run) => @runs.renew(edit run, records))
+    if at is none { break }
   }
 
   proof if was_valid { lists_stay_in_place(old self, self) }
+}
+
+// Goes on to the next marked slot, changes its run, and returns its position. A slot may have lost
+// its run since it was marked. If so, it `unmarks` the slot, so that later passes don't stop there.
+inline fn change_next_run<K: TableKey, V: Plain>(
+  edit table: Slots<K, Values<V>>,
+  edit cursor: Cursor,
+  change: fn(edit Run),
+  unmarks: Bool = true,
+) -> Int? {
+  at = try table.marked.next(edit cursor)
+  if table.is_filled(at) and edit table.payload(at) is :run(run) {
+    change(edit run)
+    proof if (old table).is_valid() { slots.payload_is_changed(old table, table, at) }
+  } else if unmarks {
+    table.unmark(at, cursor)
+  }
+
+  at
 }
