@@ -10,12 +10,20 @@ import ./group { Group, lane_count }
 const near = 16
 const far = 96
 
+// Keys are crowded once they've passed `near` by the limit and an allowance for each of the table's
+// keys, or passed `far` by a multiple of the limit. All of those are counted in slots.
+const first_limit = 2048
+const near_allowance_per_key = 4
+const far_limit_multiple = 4
+
+const limit_growth = 4  // What each rearranging multiplies the limit by.
+
 pub type Crowding {
   // How much further than `near` and `far` the latest keys have landed, in all.
   past_near: Int = 0,
   past_far: Int = 0,
   keys_since: Int = 0,  // How many keys have been added since those were brought up to date.
-  limit: Int = 2048,
+  limit: Int = first_limit,
   pub readonly is_past_limit: Bool = false,
 }
 
@@ -34,12 +42,13 @@ fn Crowding.add_distance(edit self, distance: Int, key_count: Size) {
   @keys_since = 0
 
   // Mild crowding has to last, since a merge's passes by itself and isn't worth a rebuild.
-  @is_past_limit = @past_near > @limit + 4 * key_count or @past_far > 4 * @limit
+  @is_past_limit = @past_near > @limit + near_allowance_per_key * key_count
+    or @past_far > far_limit_multiple * @limit
 }
 
 // New homes don't help keys that have the same hash. So the limit rises each time that they're
 // tried, which keeps the rebuilds' cost in proportion to that of the searches.
-pub fn Crowding.start_again(edit self) { self = Crowding { limit: 4 * @limit } }
+pub fn Crowding.start_again(edit self) { self = Crowding { limit: limit_growth * @limit } }
 
 // Evenly spread keys have a backlog of under 2 on average, and under 64 anywhere in a billion
 // slots.

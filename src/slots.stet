@@ -20,6 +20,10 @@ part terms/slots, proofs/slots
 const keys_per_spare_home = 4
 const min_capacity = 7
 
+// How many slots after the last home are allocated ahead of time, for keys that overflow it.
+const homes_per_extra_slot = 4
+const max_extra_slots = 256
+
 const walk_block = 32     // How many neighboring slots a walk visits at a time.
 const walk_lookahead = 4  // How many blocks ahead a walk prefetches.
 
@@ -184,9 +188,11 @@ pub inline fn Slots.reserve(edit self, more: Size) {
 pub fn Slots.shrink_to_fit(edit self) {
   claim if (old self).is_valid() { @is_valid() and @keeps_keys(old self) }
 
-  // Keys that had room enough in a large table may crowd a smaller one.
+  // Keys that had room enough in a large table may crowd a smaller one. Unlike `rearrange`, this
+  // leaves `crowding` alone. It costs no extra rebuild, so there's no reason to raise the limit,
+  // and a table that's often shrunk would stop noticing crowds if it did.
   is_crowded = @size > 0 and would_crowd(@controls, share: F64(@size) / F64(@capacity))
-  @rebuild(@size, if is_crowded { @next_multiplier() } else { @multiplier })
+  @rebuild(@size, if is_crowded { @next_multiplier() } else { @multiplier }, is_shrink: true)
   @slots.shrink_to_fit()
   @controls.shrink_to_fit()
 }
@@ -369,43 +375,61 @@ fn Slots.next_multiplier(self) -> u64 {
 
 // Moves each key to its home in a table for `capacity` keys, which has no deleted slots. It works
 // in place, so that growing doesn't need the memory for two tables.
-fn Slots.rebuild(edit self, capacity: Size, multiplier: u64) {
-  spec was_valid = (old self).is_valid()
-
+fn Slots.rebuild(edit self, capacity: Size, multiplier: u64, is_shrink: Bool = false) {
   require capacity >= @size
-  claim if was_valid { @is_valid() and @keeps_keys(old self) }
+  claim if (old self).is_valid() { @is_valid() and @keeps_keys(old self) }
 
   old_size = @slots.size
-  @capacity = capacity
   @multiplier = multiplier
+  @set_capacity(capacity)
+
+  // A shrink needs no more slots, but nearly every key has to wait for its new one. The README's
+  // limit on its memory counts on this one allocation.
+  var waiting = List<Moving<K, P>>()
+  if is_shrink { waiting.reserve_exact(@size) } else { @allocate_slots() }
+
+  @add_homes()
+  proof if (old self).is_valid() { slots_are_added(old self, self) }
+  @move_keys(old_size, waiting, proof_only(old self))
+  @drop_extra_slots()
+}
+
+inline fn Slots.set_capacity(edit self, capacity: Size) {
+  @capacity = capacity
   @home_count = capacity + capacity.ceil_div(keys_per_spare_home)
   @room = capacity - @size
+}
 
-  var waiting = List<Moving<K, P>>()
-  if capacity == @size {
-    // A shrink needs no more slots, but nearly every key waits. The README's limit on its memory
-    // counts on this one allocation.
-    waiting.reserve_exact(@size)
-  } else {
-    // The allocations allow for some overflow, or else the first extra slot would double them.
-    allocated = @home_count + min(@home_count / 4, 256)
-    @slots.reserve_exact(allocated - old_size)
-    @controls.reserve_exact(allocated + lane_count - @controls.size)
-  }
+// It allows for some overflow, or else the first extra slot would double the allocations.
+inline fn Slots.allocate_slots(edit self) {
+  slot_count = @home_count + min(@home_count / homes_per_extra_slot, max_extra_slots)
+  @slots.reserve_exact(slot_count - @slots.size)
+  @controls.reserve_exact(slot_count + lane_count - @controls.size)
+}
 
-  for _ in old_size..@home_count { @slots.push(none) }  // `grow_to` would make a second list.
+// Adds an empty slot for each home that has none.
+inline fn Slots.add_homes(edit self) {
+  for _ in @slots.size..@home_count { @slots.push(none) }  // `grow_to` would make a second list.
   @controls.grow_to(@home_count + lane_count, empty)
+}
 
-  proof if was_valid { slots_are_added(old self, self) }
+// Moves the keys in the first `old_size` slots to their new homes. It goes from the top down, and
+// a key has to wait if its new home hasn't been cleared yet. `first` is the table before a rebuild.
+inline fn Slots.move_keys(
+  edit self,
+  old_size: Size,
+  take waiting: List<Moving<K, P>>,
+  first: ProofOnly<Slots<K, P>>,
+) {
+  spec was_valid = first.is_valid()
 
-  // It goes from the top down. A key has to wait if its new home hasn't been cleared yet.
   marked = replace(edit @marked, SparseSet.new())
   for block in reverse 0..old_size.ceil_div(64) {
     spec unmoved = min(block * 64, old_size)
 
-    invariant if was_valid { @is_rebuilding(old self, unmoved, waiting) }
+    invariant if was_valid { @is_rebuilding(first, unmoved, waiting) }
     invariant if was_valid {
-      every at in 0..unmoved { @controls[at] == (old @controls)[at] }
+      every at in 0..unmoved { @controls[at] == first.controls[at] }
     }
 
     invariant if was_valid and unmoved == old_size {
@@ -413,57 +437,64 @@ fn Slots.rebuild(edit self, capacity: Size, multiplier: u64) {
     }
 
     start = block * 64
-    end = min(start + 64, old_size)
-    var left = @keys_between(start, end)
-    @controls[start..end].fill(empty)
-    spec var cut = end
-    while left != 0 {
-      invariant if was_valid {
-        start <= cut <= end and @is_rebuilding(old self, cut, waiting)
-      }
-
-      invariant if was_valid {
-        every at in 0..cut {
-          @controls[at] == if at < start { (old @controls)[at] } else { empty }
-        }
-      }
-
-      invariant if was_valid {
-        every bit in 0..64 {
-          has_bit(left, bit) == (start + bit < cut and (old @slots)[start + bit] is not none)
-        }
-      }
-
-      spec before = self
-      at = start + bits.take_highest(edit left)
-      slot = @slots[at].take() else panic("a slot with a tag holds a key")
-      moving = Moving { hash: slot.hash(@seed), is_marked: marked.has(at), slot }
-      proof if was_valid {
-        key_is_lifted(old self, before, self, cut, at, waiting, moving)
-      }
-
-      spec cut = at
-      spec lifted = self
-      spec all = waiting + [moving]
-      if @home(moving.hash) >= at {
-        @place(moving)
-        proof if was_valid {
-          key_is_placed(old self, lifted, self, at, all, waiting.size, waiting)
-        }
-      } else {
-        waiting.push(moving)
-      }
-    }
+    @move_block(start, min(start + 64, old_size), marked, edit waiting, first)
   }
 
   spec all = waiting
   for done, moving in take waiting {
-    invariant if was_valid { @is_rebuilding(old self, 0, all[done..]) }
+    invariant if was_valid { @is_rebuilding(first, 0, all[done..]) }
 
     @place(moving)
   }
+}
 
-  @drop_extra_slots()
+// Clears up to 64 slots, and puts each of their keys either in its new slot or in `waiting`.
+inline fn Slots.move_block(
+  edit self,
+  start: Int,
+  end: Int,
+  marked: SparseSet,
+  edit waiting: List<Moving<K, P>>,
+  first: ProofOnly<Slots<K, P>>,
+) {
+  spec was_valid = first.is_valid()
+
+  var left = @keys_between(start, end)
+  @controls[start..end].fill(empty)
+  spec var cut = end
+  while left != 0 {
+    invariant if was_valid { start <= cut <= end and @is_rebuilding(first, cut, waiting) }
+
+    invariant if was_valid {
+      every at in 0..cut {
+        @controls[at] == if at < start { first.controls[at] } else { empty }
+      }
+    }
+
+    invariant if was_valid {
+      every bit in 0..64 {
+        has_bit(left, bit) == (start + bit < cut and first.slots[start + bit] is not none)
+      }
+    }
+
+    spec before = self
+    at = start + bits.take_highest(edit left)
+    slot = @slots[at].take() else panic("a slot with a tag holds a key")
+    moving = Moving { hash: slot.hash(@seed), is_marked: marked.has(at), slot }
+    proof if was_valid { key_is_lifted(first, before, self, cut, at, waiting, moving) }
+
+    spec cut = at
+    spec lifted = self
+    spec all = waiting + [moving]
+    if @home(moving.hash) >= at {
+      @place(moving)
+      proof if was_valid {
+        key_is_placed(first, lifted, self, at, all, waiting.size, waiting)
+      }
+    } else {
+      waiting.push(moving)
+    }
+  }
 }
 
 inline fn Slots.drop_extra_slots(edit self) {

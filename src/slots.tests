@@ -158,6 +158,14 @@ test "keys that all have one hash are seldom rearranged, and are still found" {
   }
 }
 
+test "a shrink gives crowded keys new homes without raising the limit on crowding" {
+  var slots = Slots<Last, Int>.new(0)
+  for number in 0..300 { slots.put(Last { number }, number) }
+  (multiplier, crowding) = (slots.multiplier, slots.crowding)
+  slots.shrink_to_fit()
+  expect slots.multiplier != multiplier and slots.crowding == crowding
+}
+
 // Rearranging a large table takes time and memory that ordinary use shouldn't pay.
 test "keys that are added, turned over, merged or shrunk in the usual way aren't rearranged" {
   var slots = Slots<Int, Int>.new(0), other = Slots<Int, Int>.new(0)
