@@ -227,6 +227,6 @@ The proofs stop at these points:
 
 The claims are in multimap.stet, and `stet prove --list-claims` lists them. They're about a map that `is_valid()`, which a new one is and every call keeps. Their terms are defined in src/terms/, and their lemmas are in src/proofs/. proved.stet has the proofs about the built-in keys.
 
-The tests check the same rules on real runs. Generated and long random sequences of every call are compared with a plain list of pairs after each one, on up to 48 keys, and with lists on both sides of 255 cells. Text, integer, compound and callers' own keys are compared with a Map of Lists. Keys are picked at generated places in other tables' visits, and their searches have to stay short. Last, the scripts in test/ run the built package on a million keys, and put time limits on the sweeps, trims and gathering that could be quadratic. test/optimized.sh builds and runs the checks of gathering and of a trim's peak memory, which are in bench/.
+The tests check the same rules on real runs. Generated and long random sequences of every call are compared with a plain list of pairs after each one, on up to 48 keys, and with lists on both sides of 255 cells. Text, integer, compound and callers' own keys are compared with a Map of Lists. Keys are picked at generated places in other tables' visits, and their searches have to stay short. Last, the scripts in test/ run the built package on a million keys, and put time limits on the sweeps, trims and gathering that could be quadratic. test/optimized.sh builds and runs the checks of gathering and of a trim's peak memory, which are in optimized_checks/.
 
 Indexes and arithmetic that the compiler can't prove safe are checked at run time. A record's id has 32 bits, so a map panics if more than 2^32 of its lists need a record at once. Those are the lists that have owned more than 255 cells, or have started past the array's first 2^32.

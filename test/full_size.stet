@@ -1,12 +1,10 @@
-// Runs the optimized package at full size, and panics at a wrong answer.
+// Checks the answers of full-size maps, in a development build.
 import multimap { MultiMap, Percent }
 import random
 
-const million = 1_000_000
+import ./checks { halves_to_merge, verify, verify_has_both_halves }
 
-fn verify(holds: Bool) {
-  if not holds { panic("the multimap gave a wrong answer") }
-}
+const million = 1_000_000
 
 // A million tags with one item, and a hundred with thousands, beside a Map of Lists.
 fn tag_index(threshold: Percent) {
@@ -84,17 +82,10 @@ fn long_queues() {
   verify(map.value_count == 2 * million and map.space().cells <= 4 * million)
 }
 
-// Two tables of one size give a key the same home, so the keys that are merged in could crowd.
 fn merged_indexes() {
-  count = 1_200_000
-  var merged = MultiMap<Int, Int>.new(), other = MultiMap<Int, Int>.new()
-  for key in 0..count {
-    merged.append(key, key)
-    other.append(count + key, count + key)
-  }
-
+  var (merged, other) = halves_to_merge()
   for entry in other.entries() { merged.extend(entry.key, entry.values) }
-  for key in 0..2 * count { verify(merged.get(key) == [key]) }
+  verify_has_both_halves(merged)
 }
 
 fn main() {

@@ -1,19 +1,10 @@
-// Sweeps full-size maps with the optimized package, and panics at a wrong answer or a slow sweep.
+// Checks the answers and times of full-size sweeps, in a development build. Each time limit is
+// several times what the sweep takes there, and less than a quadratic one would.
 import multimap { MultiMap, Percent, Removed }
 
+import ./checks { halves_to_merge, keys_per_half, timed, verify, verify_has_both_halves }
+
 const million = 1_000_000
-
-fn verify(holds: Bool) {
-  if not holds { panic("a sweep gave a wrong answer") }
-}
-
-// Each limit is over twenty times what the sweep takes, and less than a quadratic one would.
-fn timed(limit: Duration, sweep: fn() -> Removed) -> Removed {
-  start = Clock.monotonic()
-  removed = sweep()
-  if Clock.monotonic() - start >= limit { panic("a sweep was slow") }
-  removed
-}
 
 // At a threshold of 0, removing these one at a time would compact after each.
 fn many_short_lists() -> MultiMap<Int, Int> {
@@ -25,7 +16,10 @@ fn many_short_lists() -> MultiMap<Int, Int> {
 fn every_list_goes_back_to_its_slot() {
   var map = many_short_lists()
   compactions = map.space().compactions
-  removed = timed(1s, () => map.sweep_values((_, value) => if value == 1 { 1 } else { none }))
+  removed = timed("shortening every list", 1s, () => {
+    map.sweep_values((_, value) => if value == 1 { 1 } else { none })
+  })
+
   verify(removed == Removed { values: million, keys: 0 })
   for key in 0..200_000 { verify(map.get(key) == [1]) }
   verify(map.space().cells == 0 and map.space().compactions <= compactions + 1)
@@ -34,7 +28,7 @@ fn every_list_goes_back_to_its_slot() {
 fn half_of_the_keys_go() {
   var map = many_short_lists()
   compactions = map.space().compactions
-  removed = timed(1s, () => map.sweep_keys((key, _) => key % 2 == 1))
+  removed = timed("removing half of the keys", 1s, () => map.sweep_keys((key, _) => key % 2 == 1))
   verify(removed == Removed { values: 600_000, keys: 100_000 })
   for key in 0..200_000 by 2 {
     verify(not map.has(key) and map.get(key + 1) == [1, 2, 3, 4, 5, 6])
@@ -60,16 +54,9 @@ fn items_are_deleted_and_renumbered(threshold: Percent) {
   }
 }
 
-// Two tables of one size give a key the same home, so the keys that are merged in could crowd.
 fn entries_are_handed_on(by_key: Bool) {
-  count = 1_200_000
-  var merged = MultiMap<Int, Int>.new(), other = MultiMap<Int, Int>.new()
-  for key in 0..count {
-    merged.append(key, key)
-    other.append(count + key, count + key)
-  }
-
-  removed = timed(4s, () => {
+  var (merged, other) = halves_to_merge()
+  removed = timed("handing entries on", 4s, () => {
     if by_key {
       other.sweep_keys((key, values) => {
         merged.extend(key, values)
@@ -83,9 +70,9 @@ fn entries_are_handed_on(by_key: Bool) {
     }
   })
 
-  verify(removed == Removed { values: count, keys: count })
+  verify(removed == Removed { values: keys_per_half, keys: keys_per_half })
   verify(other.is_empty() and other.value_count == 0)
-  for key in 0..2 * count { verify(merged.get(key) == [key]) }
+  verify_has_both_halves(merged)
 }
 
 fn main() {

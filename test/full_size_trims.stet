@@ -1,24 +1,16 @@
-// Trims full-size maps with the optimized package, and panics at a wrong answer or a slow call.
+// Checks the answers and times of full-size trims, in a development build. Each time limit is
+// several times what the work takes there, and less than quadratic work would.
 import multimap { MultiMap, Percent, Space }
 
+import ./checks { timed, verify }
+
 const list_count = 200_000
-
-fn verify(holds: Bool) {
-  if not holds { panic("a trim gave a wrong answer") }
-}
-
-// The limit is over twenty times what each call takes, and less than a quadratic one would.
-fn timed(work: fn()) {
-  start = Clock.monotonic()
-  work()
-  if Clock.monotonic() - start >= 1s { panic("a trim, or growth after one, was slow") }
-}
 
 fn trimmed_short_lists(threshold: Percent) -> MultiMap<Int, Int> {
   var map = MultiMap<Int, Int>.new(threshold)
   for key in 0..list_count { map.extend(key, [1, 2, 3, 4, 5, 6]) }
   verify(map.space().cells == 1_800_000)
-  timed(() => verify(map.trim() == 600_000))
+  timed("a trim", 1s, () => verify(map.trim() == 600_000))
   verify(map.key_count() == list_count and map.value_count == 1_200_000)
   for key in 0..list_count { verify(map.get(key) == [1, 2, 3, 4, 5, 6]) }
   map
@@ -37,7 +29,7 @@ fn the_threshold_decides_what_is_freed() {
 
 fn every_list_grows_again() {
   var map = trimmed_short_lists(25)
-  timed(() => for key in 0..list_count { map.append(key, 7) })
+  timed("growth after a trim", 1s, () => for key in 0..list_count { map.append(key, 7) })
   for key in 0..list_count { verify(map.get(key) == [1, 2, 3, 4, 5, 6, 7]) }
 }
 

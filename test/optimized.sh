@@ -1,10 +1,11 @@
 #!/bin/sh
-# Runs the programs whose limits on time and memory are for an optimized build. `stet test` would
-# give a .stet script a development build, which is ten times slower and has larger slots.
+# Builds and runs the programs in optimized_checks/, whose limits on time and memory are for an
+# optimized build. In this folder they'd get a development build, which is several times slower and
+# has larger slots.
 set -e
 out=$(mktemp -d)
 trap 'rm -rf "$out"' EXIT
-for name in gathering trim_memory; do
-  stet build "bench/$name.stet" -o "$out/$name"
-  "$out/$name"
+for program in optimized_checks/*.stet; do
+  stet build "$program" -o "$out/check"
+  "$out/check"
 done

@@ -1,20 +1,10 @@
-// Gathers keys from many maps into one index, by their places in each map's visit, with the
-// optimized package. It panics at a wrong answer, or if that's slow.
+// Checks the answers and times of an index whose keys are gathered from many maps, by their places
+// in each map's visit, in an optimized build. Each time limit is several times what the work takes,
+// and less than it would with crowded keys.
 import multimap { MultiMap }
 import multimap/hashing { TableKey }
 
-fn verify(holds: Bool) {
-  if not holds { panic("a gathered index gave a wrong answer") }
-}
-
-// Each limit is several times what the work takes, and less than it would with crowded keys.
-fn timed(name: Str, limit: Duration, work: fn()) {
-  start = Clock.monotonic()
-  work()
-  elapsed = Clock.monotonic() - start
-  if elapsed >= limit { panic("gathering was slow") }
-  Console.print("{name}: {elapsed.ms()} ms")
-}
+import ../test/checks { timed, verify }
 
 fn batch<K: TableKey>(number: Int, size: Int, key_of: fn(Int) -> K) -> MultiMap<K, u32> {
   var map = MultiMap<K, u32>.new()

@@ -1,7 +1,9 @@
-// Trims a million Text keys, and panics if the process's peak memory rises by more than the
-// README's limit. It's a program of its own, so that the peak is this map's.
+// Checks that a trim of a million Text keys raises the process's peak memory by no more than the
+// README's limit, in an optimized build. It's a program of its own, so that the peak is this map's.
 import multimap { MultiMap }
 import unix { Process }
+
+import ../test/checks { verify }
 
 const key_count = 1_000_000
 const slot_bytes = 65
@@ -19,8 +21,6 @@ fn main() {
   rise = peak_bytes() - before
   Console.print("The peak rose by {rise} bytes, from {before}.")
   if rise > key_count * (9 * slot_bytes + 80) / 4 { panic("a trim took too much memory") }
-  if given_up != 0 or index.key_count() != key_count { panic("a trim gave a wrong answer") }
-  for n in 0..key_count {
-    if index.get("tag/{n}") != [u32(n)] { panic("a trim lost a value") }
-  }
+  verify(given_up == 0 and index.key_count() == key_count)
+  for n in 0..key_count { verify(index.get("tag/{n}") == [u32(n)]) }
 }
