@@ -1,3 +1,5 @@
+import ./tests/helpers { short_lists, sorted_lines, visited_keys }
+
 test "a key's values come back in the order that they were added" {
   var index = MultiMap<Text, u32>.new()
   expect index.is_empty()
@@ -97,15 +99,9 @@ test "a list's last value goes back to the slot" {
   expect index.slots.payload(try index.find("red")) == :lone([2])
 }
 
-// Makes four lists, of three cells each.
-fn four_pairs(max_waste_percent: Percent) -> MultiMap<Int, Int> {
-  var index = MultiMap<Int, Int>.new(max_waste_percent)
-  for key in 0..4 { index.extend(key, [key, key + 10]) }
-  index
-}
-
 test "waste has to pass the threshold, and not just reach it" {
-  var at_threshold = four_pairs(25), past_threshold = four_pairs(24)
+  var at_threshold = short_lists(count: 4, size: 2, threshold: 25)
+  var past_threshold = short_lists(count: 4, size: 2, threshold: 24)
   at_threshold.remove_key(1)
   past_threshold.remove_key(1)
   expect at_threshold.space() == Space { cells: 12, wasted: 3, compactions: 0 }
@@ -114,7 +110,7 @@ test "waste has to pass the threshold, and not just reach it" {
 }
 
 test "a threshold of 100 never compacts, until it's lowered" {
-  var index = four_pairs(100)
+  var index = short_lists(count: 4, size: 2, threshold: 100)
   for key in 0..4 { index.remove_key(key) }
   expect index.space() == Space { cells: 12, wasted: 12, compactions: 0 }
   index.set_max_waste_percent(99)
@@ -128,18 +124,17 @@ test "lists that grow in turn seldom compact, even at a threshold of 0" {
 }
 
 test "entries visits each key once" {
-  var index = MultiMap<Text, u32>.new()
+  var index = MultiMap<Text, Int>.new()
   expect index.entries().count() == 0
   index.extend("red", [1, 2])
   index.append("blue", 3)
   index.append("green", 4)
   index.remove_key("green")
-  lines = index.entries().map(entry => "{entry.key} {entry.values}")
-  expect lines.sorted() == ["blue [3]", "red [1, 2]"]
+  expect sorted_lines(index) == ["blue [3]", "red [1, 2]"]
 }
 
 test "a map that was cleared is empty, and keeps its threshold" {
-  var index = four_pairs(100)
+  var index = short_lists(count: 4, size: 2, threshold: 100)
   index.clear()
   expect index.is_empty() and index.value_count == 0 and not index.has(1)
   index.extend(1, [5, 6])
@@ -149,7 +144,7 @@ test "a map that was cleared is empty, and keeps its threshold" {
 }
 
 test "a map that was cleared keeps its count of compactions" {
-  var index = four_pairs(0)
+  var index = short_lists(count: 4, size: 2, threshold: 0)
   for key in 0..2 { index.remove_key(key) }
   index.clear()
   expect index.space() == Space { cells: 0, wasted: 0, compactions: 2 }
@@ -158,7 +153,7 @@ test "a map that was cleared keeps its count of compactions" {
 // A caller only sees the seed in the order of the keys.
 fn order_of_new_keys(take index: MultiMap<Int, Int>) -> List<Int> {
   for key in 0..50 { index.append(key, key) }
-  index.entries().map(entry => Int(entry.key))
+  visited_keys(index)
 }
 
 test "the seed decides the order of the keys, even in a map that was cleared" {
@@ -172,7 +167,7 @@ test "the seed decides the order of the keys, even in a map that was cleared" {
 
 test "retain asks about each value once, oldest first" {
   values = List.filled_by(each(1, 2, 5, 300), at => 1000 - at)
-  var index = four_pairs(0), asked = List<Int>()
+  var index = short_lists(count: 4, size: 2, threshold: 0), asked = List<Int>()
   index.extend(9, values)
   index.retain(9, value => {
     asked.push(value)
@@ -185,10 +180,10 @@ test "retain asks about each value once, oldest first" {
 test "the keys keep their order as their lists grow, shrink and are compacted" {
   var index = MultiMap<Int, Int>.new(max_waste_percent: 0)
   for key in 0..100 { index.append(key, key) }
-  order = index.entries().map(entry => Int(entry.key))
+  order = visited_keys(index)
   for key in 0..100 { index.extend(key, [1, 2, 3]) }
   for key in 0..100 { index.retain(key, value => key % 3 != 0 and value != 2) }
-  expect index.entries().map(entry => Int(entry.key)) == order.filter(key => key % 3 != 0)
+  expect visited_keys(index) == order.filter(key => key % 3 != 0)
 }
 
 // Marks that piled up would give the right answers, but slow down every later compaction.

@@ -72,14 +72,17 @@ fn kept_by_sweeps() -> MultiMap<Int, u32> {
   index
 }
 
-fn keys(index: MultiMap<Int, u32>) -> List<Int> { index.entries().map(entry => Int(entry.key)) }
+// The tests have this helper too, but a program can't import theirs.
+fn visited_keys(index: MultiMap<Int, u32>) -> List<Int> {
+  index.entries().map(entry => Int(entry.key))
+}
 
 fn the_order_is_repeatable_and_outlasts_a_sweep() {
   var index = kept_by_sweeps()
-  order = keys(index)
-  verify(order == keys(kept_by_sweeps()))
+  order = visited_keys(index)
+  verify(order == visited_keys(kept_by_sweeps()))
   index.sweep_keys((key, _) => key % 2 == 0)
-  verify(keys(index) == order.filter(key => key % 2 == 0))
+  verify(visited_keys(index) == order.filter(key => key % 2 == 0))
 }
 
 fn main() {

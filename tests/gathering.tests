@@ -1,6 +1,8 @@
 // Checks the answers of an index whose keys come from other maps' visits, and so get new homes.
 import multimap { MultiMap }
 
+import ./helpers { visited_keys }
+
 // Most keys have one value, and some have a list, which for a few is long enough to need a record.
 fn values_of(key: Int) -> List<Int> {
   List.filled_by(if key % 50 == 0 { 300 } else if key % 3 == 0 { 4 } else { 1 }, at => key + at)
@@ -13,7 +15,7 @@ fn gather(reserved: Size) -> (MultiMap<Int, Int>, List<Int>) {
   for start in 0..20_000 by 20 {
     var other = MultiMap<Int, Int>.new()
     for key in start..start + 20 { other.append(key, 0) }
-    picked = keys(other)[0]
+    picked = visited_keys(other)[0]
     index.extend(picked, values_of(picked))
     picks.push(picked)
   }
@@ -21,13 +23,11 @@ fn gather(reserved: Size) -> (MultiMap<Int, Int>, List<Int>) {
   (index, picks)
 }
 
-fn keys(map: MultiMap<Int, Int>) -> List<Int> { map.entries().map(entry => Int(entry.key)) }
-
 test "a visit and a sweep give each gathered key once, with its own values" {
   (gathered, picks) = gather(reserved: each(0, 1000, 40_000))
   var index = gathered, asked = List<Int>()
   if each(false, true) { index.trim() }
-  order = keys(index)
+  order = visited_keys(index)
   expect order.sorted() == picks
   expect index.entries().all(entry => entry.values == values_of(entry.key))
 
@@ -37,15 +37,15 @@ test "a visit and a sweep give each gathered key once, with its own values" {
     key % 2 == 0 and values == values_of(key)
   })
 
-  expect asked == order and keys(index) == order.filter(key => key % 2 == 0)
+  expect asked == order and visited_keys(index) == order.filter(key => key % 2 == 0)
   expect picks.all(key => index.get(key) == if key % 2 == 0 { values_of(key) } else { [] })
 }
 
 test "the same calls give the same order, and a cleared index starts afresh" {
   (first, picks) = gather(reserved: 0)
   var cleared = gather(reserved: 0).0
-  expect keys(cleared) == keys(first)
+  expect visited_keys(cleared) == visited_keys(first)
   cleared.clear()
   for key in picks { cleared.append(key, 0) }
-  expect keys(cleared) == keys(first)
+  expect visited_keys(cleared) == visited_keys(first)
 }

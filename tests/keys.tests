@@ -3,10 +3,12 @@ import multimap { MultiMap, Space }
 import random
 import multimap/hashing { Hashed, TableKey }
 
+import ./helpers { Mix }
+
 // There are enough keys for the table to grow many times. A few of them get most of the values, so
 // that their lists need records.
 fn expect_same_as_map<K: TableKey + Key>(keys: [K], seed: u64) {
-  (has_sweeps, has_trims) = each((false, false), (true, false), (true, true))
+  mix = each(Mix.all)
   var map = MultiMap<K, Int>.new(seed: seed), plain = Map<K, List<Int>>(), rng = random.new(seed)
   for turn in 0..6000 {
     key = keys[rng.below(if turn % 2 == 0 { keys.size } else { 3 })]
@@ -22,8 +24,8 @@ fn expect_same_as_map<K: TableKey + Key>(keys: [K], seed: u64) {
 
     expect map.get(key.lookup()) == plain[key]
     if turn % 1500 == 1499 {
-      if has_sweeps { sweep_both(edit map, edit plain, dropped: keys[turn / 1500]) }
-      if has_trims { map.trim() }
+      if mix.has_sweeps { sweep_both(edit map, edit plain, dropped: keys[turn / 1500]) }
+      if mix.has_trims { map.trim() }
       plain.retain((_, values) => not values.is_empty())
       expect map.key_count() == plain.size and map.entries().count() == plain.size
       expect map.entries().all(entry => entry.values == plain[entry.key])
@@ -94,19 +96,21 @@ test "a caller's own type of key agrees with a Map" {
   expect_same_as_map(List.filled_by(900, n => Sku.from_lookup(u32(n))), 0)
 }
 
-// A caller's key whose lookups ignore case. It's Hashed as any `data` record is, which doesn't.
-data Login { name: Text }
+// A caller's key whose own lookup ignores case, though its `==` and its line for Hashed don't. So
+// it's only found if the map goes by the lookup alone. The README's key ignores case by `equals`
+// and `hash` instead, and is tested in demo/logins.tests.
+data Nickname { name: Text }
 
-Login is TableKey {
+Nickname is TableKey {
   Lookup = Str
   fn lookup(self) -> Str { @name }
   fn hash_lookup(key: Str, seed: u64) -> u64 { key.lower_ascii().hash(seed) }
   fn matches(self, key: Str) -> Bool { @name.equals_no_case_ascii(key) }
-  fn from_lookup(key: Str) -> Login { Login { name: key } }
+  fn from_lookup(key: Str) -> Nickname { Nickname { name: key } }
 }
 
 test "a key with its own lookup is still found after the table is rebuilt" {
-  var map = MultiMap<Login, Int>.new()
+  var map = MultiMap<Nickname, Int>.new()
   for n in 0..100 { map.append("Ann{n}", n) }
   for n in 0..100 { map.append("ANN{n}", -n) }
   map.shrink_to_fit()

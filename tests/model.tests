@@ -2,6 +2,8 @@
 import multimap { MultiMap, Percent, Removed, Space }
 import random { Rng }
 
+import ./helpers { Mix, visited_keys }
+
 // With few keys and values, steps often meet the same ones. Many keys fill three groups of slots.
 const few_keys = 9
 const many_keys = 48
@@ -182,8 +184,7 @@ fn expect_swept(
   expect asked.sorted_by(row => row.key) == listings(before).sorted_by(row => row.key)
   expect removed.values == before.value_count - after.value_count
   expect removed.keys == before.key_count() - after.key_count()
-  expect listings(after).map(row => row.key)
-    == listings(before).map(row => row.key).filter(key => after.has(key))
+  expect visited_keys(after) == visited_keys(before).filter(key => after.has(key))
   if removed.values == 0 { expect after.space() == before.space() }
 }
 
@@ -197,7 +198,7 @@ fn expect_same_values(map: MultiMap<Int, Int>, model: Model) {
 
   expect map.key_count() == keys.size and map.value_count == model.pairs.size
   expect map.is_empty() == keys.is_empty()
-  expect map.entries().map(entry => Int(entry.key)).sorted() == keys.keys().sorted()
+  expect visited_keys(map).sorted() == keys.keys().sorted()
   expect map.entries().all(entry => entry.values == lists[entry.key])
 
   listed = lists.map(values => values.size).filter(size => size > 1).sum()
@@ -280,13 +281,13 @@ fn random_sweep(edit rng: Rng) -> Step {
 // Many keys come and go, while three lists gain and lose their records.
 test "it agrees over a long run of every kind of step" {
   seed = each(0..6)
-  (has_sweeps, has_trims) = each((false, false), (true, false), (true, true))
+  mix = each(Mix.all)
   var rng = random.new(seed)
   steps = List.filled_by<Step>(1200, turn => {
     if turn == 800 { return :clear }
     key = rng.below(if turn % 2 == 0 { many_keys } else { 3 })
-    if has_sweeps and turn % 20 == 19 { return random_sweep(edit rng) }
-    if has_trims and rng.below(15) == 0 { return :trim }
+    if mix.has_sweeps and turn % 20 == 19 { return random_sweep(edit rng) }
+    if mix.has_trims and rng.below(15) == 0 { return :trim }
     match rng.below(20) {
       0 | 1 => :extend_to(key % 3, Edge.all[rng.below(Edge.all.size)])
       2 | 3 => :extend(key, List.filled_by<Item>(rng.below(6), _ => rng.below(13)))

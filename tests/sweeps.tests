@@ -2,6 +2,8 @@
 import multimap { MultiMap, Percent, Removed, Space }
 import random { Rng }
 
+import ./helpers { short_lists, sorted_lines, visited_keys }
+
 fn wildlife(threshold: Percent = 25) -> MultiMap<Text, Int> {
   var map = MultiMap<Text, Int>.new(threshold)
   map.extend("bird", [7, 3, 9, 3])
@@ -9,11 +11,6 @@ fn wildlife(threshold: Percent = 25) -> MultiMap<Text, Int> {
   map.extend("river", [3, 4])
   map.append("gull", 5)
   map
-}
-
-// A line for each key, in the order of a visit.
-fn lines(map: MultiMap<Text, Int>) -> List<Text> {
-  map.entries().map(entry => "{entry.key} {entry.values}")
 }
 
 test "a sweep of the values asks about each key's values in a row, and removes those with no answer" {
@@ -24,9 +21,9 @@ test "a sweep of the values asks about each key's values in a row, and removes t
   })
 
   rows = asked.chunks_by(((key, _)) => key).map(row => "{row[0].0} {row.map(pair => pair.1)}")
-  expect asked.size == 8 and rows.sorted() == lines(wildlife()).sorted()
+  expect asked.size == 8 and rows.sorted() == sorted_lines(wildlife())
   expect removed == Removed { values: 4, keys: 1 }
-  expect lines(map).sorted() == ["bird [7, 9]", "gull [5]", "river [4]"] and not map.has("otter")
+  expect sorted_lines(map) == ["bird [7, 9]", "gull [5]", "river [4]"] and not map.has("otter")
   expect map.key_count() == 3 and map.value_count == 4
 }
 
@@ -34,7 +31,7 @@ test "a replacement takes the old value's position, and equal values all stay" {
   var map = wildlife()
   removed = map.sweep_values((_, value) => if value is 4 | 5 { none } else { value / 2 })
   expect removed == Removed { values: 2, keys: 1 }
-  expect lines(map).sorted() == ["bird [3, 1, 4, 1]", "otter [1]", "river [1]"]
+  expect sorted_lines(map) == ["bird [3, 1, 4, 1]", "otter [1]", "river [1]"]
   expect not map.has("gull")
 }
 
@@ -42,7 +39,7 @@ test "a sweep that only replaces values leaves the shared array and the keys' or
   var map = wildlife(each(0, 25, 100))
   map.extend("tern", [1, 2])
   if each(true, false) { map.remove_key("tern") }
-  (space, order) = (map.space(), map.entries().map(entry => "{entry.key}"))
+  (space, order) = (map.space(), visited_keys(map))
   removed = map.sweep_values((key, value) => {
     if key == "bird" or key == "otter" { value + 100 } else { value }
   })
@@ -50,7 +47,7 @@ test "a sweep that only replaces values leaves the shared array and the keys' or
   expect removed == Removed { values: 0, keys: 0 }
   expect map.get("bird") == [107, 103, 109, 103] and map.get("otter") == [103]
   expect map.get("river") == [3, 4] and map.get("gull") == [5]
-  expect map.space() == space and map.entries().map(entry => "{entry.key}") == order
+  expect map.space() == space and visited_keys(map) == order
 }
 
 test "a list that a sweep shortens gives up its cells, even if the map never compacts" {
@@ -72,7 +69,7 @@ test "a sweep of the keys shows each one with its values, and removes those that
 
   expect asked.sorted() == ["bird [7, 3, 9, 3]", "gull [5]", "otter [3]", "river [3, 4]"]
   expect removed == Removed { values: 6, keys: 3 }
-  expect lines(map) == ["river [3, 4]"] and map.key_count() == 1 and map.value_count == 2
+  expect sorted_lines(map) == ["river [3, 4]"] and map.key_count() == 1 and map.value_count == 2
   map.append("bird", 8)
   expect map.get("bird") == [8]
 }
@@ -84,7 +81,7 @@ test "a sweep of the keys can hand every entry on as it empties the map" {
     false
   })
 
-  expect lines(other).sorted() == lines(wildlife()).sorted()
+  expect sorted_lines(other) == sorted_lines(wildlife())
   expect map.is_empty() and map.value_count == 0
   expect map.space() == Space { cells: 0, wasted: 0, compactions: 1 }
 }
@@ -105,16 +102,9 @@ test "a sweep of an empty map asks nothing" {
   expect asked == 0 and by_key == Removed { values: 0, keys: 0 } and by_value == by_key
 }
 
-// Makes eight lists, of three cells each.
-fn eight_pairs(threshold: Percent) -> MultiMap<Int, Int> {
-  var map = MultiMap<Int, Int>.new(threshold)
-  for key in 0..8 { map.extend(key, [key, key + 10]) }
-  map
-}
-
 test "a sweep compacts once if its waste passes the threshold, and not if it just reaches it" {
   threshold = each(0, 49, 50)
-  var map = eight_pairs(threshold)
+  var map = short_lists(count: 8, size: 2, threshold: threshold)
   if each(true, false) {
     map.sweep_keys((key, _) => key % 2 == 1)
   } else {

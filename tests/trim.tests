@@ -1,10 +1,7 @@
 // Checks a trim on examples, as a user sees it.
-import multimap { MultiMap, Percent, Space }
+import multimap { MultiMap, Space }
 
-// A line for each key, in the order of the keys' names.
-fn lines(map: MultiMap<Text, Int>) -> List<Text> {
-  map.entries().map(entry => "{entry.key} {entry.values}").sorted()
-}
+import ./helpers { short_lists, sorted_lines }
 
 fn numbers_below(end: Size) -> List<Int> { List.filled_by(end, number => number) }
 
@@ -20,7 +17,7 @@ test "a trim leaves each list just the cells that it fills, and can be repeated 
   map.append("gull", 5)
   expect map.space().cells == 9
   expect map.trim() == 3 and fills_exactly(map, 6)
-  expect lines(map) == ["bird [7, 3, 9, 3]", "gull [5]", "otter [3]", "river [3, 4]"]
+  expect sorted_lines(map) == ["bird [7, 3, 9, 3]", "gull [5]", "otter [3]", "river [3, 4]"]
   expect map.key_count() == 4 and map.value_count == 8
 
   map.append("bird", 8)
@@ -28,7 +25,7 @@ test "a trim leaves each list just the cells that it fills, and can be repeated 
   map.remove("river", 3)
   map.trim()
   expect fills_exactly(map, 7)
-  expect lines(map) == ["bird [7, 3, 9, 3, 8]", "gull [5]", "otter [3, 6]", "river [4]"]
+  expect sorted_lines(map) == ["bird [7, 3, 9, 3, 8]", "gull [5]", "otter [3, 6]", "river [4]"]
 }
 
 test "a map with no lists has nothing to trim" {
@@ -61,16 +58,9 @@ test "a list can be trimmed to under 256 cells, and grow past that again" {
   expect map.get("a") == numbers_below(300) and map.get("b") == [1, 2]
 }
 
-// Makes four lists, which each fill three of their four cells.
-fn four_triples(threshold: Percent) -> MultiMap<Int, Int> {
-  var map = MultiMap<Int, Int>.new(threshold)
-  for key in 0..4 { map.extend(key, [key, 8, 9]) }
-  map
-}
-
 test "a trim compacts once if its waste passes the threshold, and not if it just reaches it" {
   threshold = each(0, 24, 25, 100)
-  var map = four_triples(threshold)
+  var map = short_lists(count: 4, size: 3, threshold: threshold)
   expect map.trim() == 4 and map.trim() == 0
   expect map.space()
     == if threshold >= 25 {
@@ -79,21 +69,21 @@ test "a trim compacts once if its waste passes the threshold, and not if it just
       Space { cells: 12, wasted: 0, compactions: 1 }
     }
 
-  for key in 0..4 { expect map.get(key) == [key, 8, 9] }
+  for key in 0..4 { expect map.get(key) == [key, key + 10, key + 20] }
 }
 
 test "waste that was already there counts toward the threshold, but isn't in a trim's report" {
-  var map = four_triples(25)
+  var map = short_lists(count: 4, size: 3, threshold: 25)
   map.remove_key(1)
   expect map.space() == Space { cells: 16, wasted: 4, compactions: 0 }
   expect map.trim() == 3 and map.space() == Space { cells: 9, wasted: 0, compactions: 1 }
 }
 
 test "after a trim that didn't compact, a list grows back into the room that it gave up" {
-  var map = four_triples(100)
+  var map = short_lists(count: 4, size: 3, threshold: 100)
   map.trim()
   map.append(1, 7)
-  expect map.get(1) == [1, 8, 9, 7] and map.get(2) == [2, 8, 9]
+  expect map.get(1) == [1, 11, 21, 7] and map.get(2) == [2, 12, 22]
   expect map.space() == Space { cells: 16, wasted: 3, compactions: 0 }
 }
 
