@@ -19,5 +19,7 @@ None.
 - A caller's hash is mixed by one multiplication and no more, however poor it is.
 - Extending a key by no values doesn't add the key.
 - A compaction frees the shared array's spare memory only once half of the array can be freed.
+- At most four fifths of the hash table's slots are used. A Text key's slot has a copy of up to 31 of its bytes, besides the Text's own allocation.
+- A list that moves gets spare room of half its size.
 - When `reserve` grows the table, it also leaves room for about half as many keys as the map already has.
 - The same calls with the same seed give the same order of keys on every run, even if the map has had to rearrange crowded keys. A map that was cleared orders its keys as a new one does.

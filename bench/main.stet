@@ -1,7 +1,5 @@
 // Times a MultiMap beside a Map of Lists, on an index that has a million keys with one value and a
 // hundred keys with ten thousand. Each time is in nanoseconds a call, and the best of five rounds.
-//
-// Like the other programs in bench/, it only measures. Build it with `stet build`, which optimizes.
 import multimap { MultiMap }
 import random
 import multimap/hashing { TableKey }
