@@ -421,20 +421,18 @@ inline fn Slots.move_keys(
   take waiting: List<Moving<K, P>>,
   first: ProofOnly<Slots<K, P>>,
 ) {
-  spec was_valid = first.is_valid()
+  spec can_move = (old self).has_moved_down_to(old_size, first, old waiting)
+    and (old self).is_empty_from(old_size)
+    and identical(old @marked, first.marked)
+
+  claim if can_move { @is_rebuilding(first, 0, []) }
 
   marked = replace(edit @marked, SparseSet.new())
   for block in reverse 0..old_size.ceil_div(64) {
     spec unmoved = min(block * 64, old_size)
 
-    invariant if was_valid { @is_rebuilding(first, unmoved, waiting) }
-    invariant if was_valid {
-      every at in 0..unmoved { @controls[at] == first.controls[at] }
-    }
-
-    invariant if was_valid and unmoved == old_size {
-      every at in old_size..@controls.size { @controls[at] == empty }
-    }
+    invariant if can_move { @has_moved_down_to(unmoved, first, waiting) }
+    invariant if can_move and unmoved == old_size { @is_empty_from(old_size) }
 
     start = block * 64
     @move_block(start, min(start + 64, old_size), marked, edit waiting, first)
@@ -442,7 +440,7 @@ inline fn Slots.move_keys(
 
   spec all = waiting
   for done, moving in take waiting {
-    invariant if was_valid { @is_rebuilding(first, 0, all[done..]) }
+    invariant if can_move { @is_rebuilding(first, 0, all[done..]) }
 
     @place(moving)
   }
@@ -457,21 +455,26 @@ inline fn Slots.move_block(
   edit waiting: List<Moving<K, P>>,
   first: ProofOnly<Slots<K, P>>,
 ) {
-  spec was_valid = first.is_valid()
+  spec can_move = (old self).has_moved_down_to(end, first, old waiting)
+    and 0 <= start <= end <= start + 64
+    and (end == start + 64 or (old self).is_empty_from(end))
+    and identical(marked, first.marked)
+
+  claim if can_move { @has_moved_down_to(start, first, waiting) }
 
   var left = @keys_between(start, end)
   @controls[start..end].fill(empty)
   spec var cut = end
   while left != 0 {
-    invariant if was_valid { start <= cut <= end and @is_rebuilding(first, cut, waiting) }
+    invariant if can_move { start <= cut <= end and @is_rebuilding(first, cut, waiting) }
 
-    invariant if was_valid {
+    invariant if can_move {
       every at in 0..cut {
         @controls[at] == if at < start { first.controls[at] } else { empty }
       }
     }
 
-    invariant if was_valid {
+    invariant if can_move {
       every bit in 0..64 {
         has_bit(left, bit) == (start + bit < cut and first.slots[start + bit] is not none)
       }
@@ -481,14 +484,14 @@ inline fn Slots.move_block(
     at = start + bits.take_highest(edit left)
     slot = @slots[at].take() else panic("a slot with a tag holds a key")
     moving = Moving { hash: slot.hash(@seed), is_marked: marked.has(at), slot }
-    proof if was_valid { key_is_lifted(first, before, self, cut, at, waiting, moving) }
+    proof if can_move { key_is_lifted(first, before, self, cut, at, waiting, moving) }
 
     spec cut = at
     spec lifted = self
     spec all = waiting + [moving]
     if @home(moving.hash) >= at {
       @place(moving)
-      proof if was_valid {
+      proof if can_move {
         key_is_placed(first, lifted, self, at, all, waiting.size, waiting)
       }
     } else {

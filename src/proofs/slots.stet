@@ -84,6 +84,22 @@ spec fn Slots.is_rebuilding(self, first: Slots<K, P>, cut: Int, waiting: [Moving
     }
 }
 
+// The same, of a table that was valid, and the control bytes below `cut` are as they were.
+spec fn Slots.has_moved_down_to(
+  self,
+  cut: Int,
+  first: Slots<K, P>,
+  waiting: [Moving<K, P>],
+) -> Bool {
+  first.is_valid()
+    and @is_rebuilding(first, cut, waiting)
+    and every at in 0..cut { @controls[at] == first.controls[at] }
+}
+
+spec fn Slots.is_empty_from(self, from: Int) -> Bool {
+  every at in from..@controls.size { @controls.get(at) == empty }
+}
+
 spec fn Slots.has_none_deleted_from(self, from: Size) -> Bool {
   every at in from..@controls.size { @controls[at] == empty or @controls[at] >= 0x80 }
 }
