@@ -18,6 +18,7 @@ proof fn short_texts_match(one: [u8], other: [u8]) {
 
   claim one == other
 
+  // The size takes the place of the third word's low byte, so only its other seven are compared.
   last_seven_bytes_match(one, other, size - 8 - step)
 }
 
