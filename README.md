@@ -142,7 +142,7 @@ Lookups, appends and removals at either end of a list take constant time on aver
 - **Other removals take time in proportion to the key's list,** which `remove` scans from its start. If a long list is in rising order, find the position with `get(key).partition_point(…)` and call `remove_at`.
 - **Taking the first key of `entries` and removing it, over and over, takes quadratic time.** Use `sweep_keys` instead.
 - **A low threshold compacts often.** At 0, every call that leaves a gap visits the whole shared array.
-- **Appending after a trim costs more at first.** A list's first append usually moves it and gives it spare room again, and the first new key rebuilds the hash table. At a threshold of 0, each of those moves compacts, which can add up to minutes, so raise the threshold first.
+- **Appending after a trim costs more at first.** A list's first append usually moves it and gives it spare room again. At a threshold of 0, each of those moves compacts, which can add up to minutes, so raise the threshold first. After a trim or `shrink_to_fit`, the first growth also reallocates the shared array, and the first new key rebuilds the hash table.
 - **A poor hash of your own can cost a lot of time.** Return `@id.hash(seed)` and not the bare id, since some evenly spaced numbers would crowd into a few slots.
 - **Keys gathered from other maps' visits or sweeps can make one call slow.** They tend to crowd into neighboring slots, so the map *rearranges* its keys when it notices that. It usually happens once, and early. In a map that's already large, that call moves every key, and briefly needs memory for about half of them again, even after `reserve`.
 
